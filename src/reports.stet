@@ -1,0 +1,86 @@
+// What test reports say, whatever their format. A run is one or more reports on one revision.
+
+// A test's full name, as it's printed.
+pub type TestName = Text
+
+// A test is `mixed` if it both failed and passed, as when its runner retried it.
+pub table Outcome | has_pass: Bool | has_failure: Bool {
+  skipped         | false          | false
+  passed          | true           | false
+  failed          | false          | true
+  mixed           | true           | true
+}
+
+pub type Results = Map<TestName, Outcome>
+
+// Reports with the same id are the same report.
+pub data Report { id: u64, results: Results }
+
+fn Outcome.combined_with(self, other: Outcome) -> Outcome {
+  claim result.has_pass == (@has_pass or other.has_pass)
+  claim result.has_failure == (@has_failure or other.has_failure)
+
+  if self == :skipped { other } else if other == :skipped or other == self { self } else { :mixed }
+}
+
+pub spec fn passes_in(results: Results, name: TestName) -> Bool {
+  results.get(name) is some(:passed | :mixed)
+}
+
+pub spec fn fails_in(results: Results, name: TestName) -> Bool {
+  results.get(name) is some(:failed | :mixed)
+}
+
+// Returns each test's outcome over all of the reports.
+pub fn combine(reports: [Report]) -> Results {
+  // No pass or failure is lost, and none is made up.
+  claim every name: TestName {
+    passes_in(result, name) == any report in reports { passes_in(report.results, name) }
+  }
+
+  claim every name: TestName {
+    fails_in(result, name) == any report in reports { fails_in(report.results, name) }
+  }
+
+  var combined = Results()
+  for at, report in reports {
+    invariant every name: TestName {
+      passes_in(combined, name) == any done in reports[..at] { passes_in(done.results, name) }
+    }
+
+    invariant every name: TestName {
+      fails_in(combined, name) == any done in reports[..at] { fails_in(done.results, name) }
+    }
+
+    add_results(edit combined, report.results)
+  }
+
+  combined
+}
+
+fn add_results(edit total: Results, more: Results) {
+  claim every name: TestName {
+    passes_in(total, name) == (passes_in(old total, name) or passes_in(more, name))
+  }
+
+  claim every name: TestName {
+    fails_in(total, name) == (fails_in(old total, name) or fails_in(more, name))
+  }
+
+  for name, outcome in more {
+    total[name] = outcome.combined_with(total.get(name) else :skipped)
+  }
+}
+
+test "a test's outcomes in several reports are combined" {
+  first = Results.of_pairs([("a", :passed), ("b", :failed), ("c", :skipped), ("d", :passed)])
+  second = Results.of_pairs([("a", :failed), ("b", :skipped), ("c", :passed), ("e", :skipped)])
+  expect combine([Report { id: 1, results: first }, Report { id: 2, results: second }])
+    == Results.of_pairs([
+      ("a", :mixed),
+      ("b", :failed),
+      ("c", :passed),
+      ("d", :passed),
+      ("e", :skipped),
+    ])
+}
