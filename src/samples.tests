@@ -1,0 +1,16 @@
+// Helpers that several test files share.
+import ./reports { Outcome, Results }
+
+pub table outcome_of(letter: u8) -> Outcome {
+  'P'  => :passed
+  'F'  => :failed
+  'M'  => :mixed
+  else => :skipped
+}
+
+// Reads "PFS" as a run in which t0 passed, t1 failed and t2 was skipped.
+pub fn results_of(letters: Str) -> Results {
+  var results = Results()
+  for at, letter in letters.bytes { results["t{at}"] = outcome_of(letter) }
+  results
+}

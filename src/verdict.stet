@@ -1,0 +1,35 @@
+// Decides whether a run passes the build.
+import ./policy { Policy }
+import ./reports { Results, TestName, fails_in }
+
+pub table Verdict | exit_code: u8 {
+  passed          | 0
+  failed          | 1
+  outage          | 3
+}
+
+// A test that passed on a retry counts as a failure here. Otherwise an outage that ended before the
+// retries would be evidence against every test.
+pub fn is_outage(results: Results, policy: Policy) -> Bool {
+  failures = results.count((_, outcome) => outcome.has_failure)
+  ran = results.count((_, outcome) => outcome != :skipped)
+  failures >= policy.outage_failures and failures * 100 >= ran * policy.outage_percent
+}
+
+pub fn judge(results: Results, quarantine: [TestName], policy: Policy) -> Verdict {
+  claim (result == :outage) == is_outage(results, policy)
+
+  // Any failure outside quarantine fails the build, and nothing else does but an outage.
+  claim every name: TestName {
+    if fails_in(results, name) and not quarantine.has(name) { result.exit_code != 0 }
+  }
+
+  claim if result == :failed {
+    any name, _ in results { fails_in(results, name) and not quarantine.has(name) }
+  }
+
+  if is_outage(results, policy) { return :outage }
+  excused = Set.of(quarantine)
+  is_blocked = results.any((name, outcome) => outcome.has_failure and not excused.has(name))
+  if is_blocked { :failed } else { :passed }
+}
