@@ -1,0 +1,43 @@
+import ./samples { outcome_of }
+
+// Reads "F1 P2" as a failure on revision 1, and then a pass on revision 2.
+fn record_after(runs: Str) -> TrackRecord {
+  var record = TrackRecord()
+  for run, word in runs.words().list() {
+    revision = word[1..].to_int() else panic("expected a revision")
+    _ = record.observe(outcome_of(word[0]), revision, run, Policy { clean_runs: 3 })
+  }
+
+  record
+}
+
+test "evidence is a revision with both a pass and a failure" {
+  expect record_after("F1 F1 F2 F2 F3").flaked_on == []
+  expect record_after("P1 F2 P3 F4 P5").flaked_on == []
+  expect record_after("F1 S1").flaked_on == []
+  expect record_after("F1 P1 F1 P1").flaked_on == [1]
+  expect record_after("P1 F2 M3 P2 F1").flaked_on == [3, 2, 1]
+}
+
+test "a test is flaky from the run that completes its evidence" {
+  expect record_after("F1 P1 F2").flaky_since is none
+  expect record_after("F1 P1 F2 P2 M3").flaky_since == 3
+}
+
+test "only clean runs in a row release a test" {
+  expect not record_after("M1 M2 P3 P4 P5").is_flaky()
+  expect not record_after("M1 M2 P2 P2 P2").is_flaky()
+  expect not record_after("M1 M2 P3 S4 P5 S6 P7").is_flaky()
+  expect record_after("M1 M2 P3 S4 S5 P6").is_flaky()
+  expect record_after("M1 M2 P3 P4 F5 P6 P7").is_flaky()
+}
+
+test "passes from before a test was found to be flaky don't release it" {
+  expect record_after("M1 F2 P3 P4 P5 P2 P6 P7").is_flaky()
+}
+
+test "a released test needs new evidence" {
+  expect record_after("M1 M2 P3 P4 P5 P1 P2").flaked_on == []
+  expect not record_after("M1 M2 P3 P4 P5 M6").is_flaky()
+  expect record_after("M1 M2 P3 P4 P5 M6 F2").is_flaky()
+}
