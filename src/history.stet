@@ -1,0 +1,132 @@
+// All that has been learned from the runs so far.
+import bytes { Bytes }
+import ./policy { Policy }
+import ./reports { Report, Results, TestName, combine, fails_in, passes_in }
+import ./revisions { Revision }
+import ./track_record { TrackRecord }
+import ./verdict { Verdict, is_outage, judge }
+
+pub type History {
+  pub readonly tests: Map<TestName, TrackRecord>,
+  pub readonly revisions: Set<Text>,  // A Revision is a position here, so none may be removed.
+  pub readonly report_ids: Set<u64>,
+  pub readonly runs: Size,  // including outages
+  pub readonly outages: Size,
+  pub readonly cap: Size,  // as it was last given
+}
+
+pub History is Bytes { is_saved = true }
+
+// What came of recording a run.
+pub data Recorded {
+  verdict: Verdict,
+  results: Results,
+  repeated_reports: Int,
+  released: List<TestName>,
+}
+
+pub fn History.new() -> History {
+  claim result.tests.is_empty()
+
+  History { tests: Map(), revisions: Set(), report_ids: Set(), runs: 0, outages: 0, cap: 0 }
+}
+
+pub spec fn History.has_passed(self, name: TestName) -> Bool {
+  @tests.get(name) is some(record) and any revision: Revision { record.passed_on.has(revision) }
+}
+
+pub spec fn History.clean_streak(self, name: TestName) -> Int {
+  @tests.get(name)?.clean_streak else 0
+}
+
+// Lists the flaky tests in the order that they were found, and those of one run by name.
+pub fn History.flaky_tests(self) -> List<TestName> {
+  claim every name in result { @tests.get(name) is some(record) and record.is_flaky() }
+
+  // A test that has only ever failed is never called flaky.
+  claim every name in result { @has_passed(name) }
+
+  found = @tests.filter_map((name, record) => record.flaky_since.map(run => (run, copy name)))
+  found.sorted().map(((_, name)) => copy name)
+}
+
+// The first flaky tests are in quarantine, and the rest wait for a place.
+pub fn History.quarantine(self) -> List<TestName> {
+  claim result.size <= @cap
+  claim every name in result { @has_passed(name) }
+
+  copy @flaky_tests().first_items(@cap)
+}
+
+pub fn History.record(edit self, revision: Str, reports: [Report], policy: Policy) -> Recorded {
+  claim @cap == policy.cap
+
+  // Reading a report twice changes no count.
+  claim every report in reports { @report_ids.has(report.id) }
+  claim every id in old @report_ids { @report_ids.has(id) }
+  claim if reports.all(report => (old @report_ids).has(report.id)) {
+    identical(self, History { ..old self, cap: policy.cap })
+  }
+
+  // A test that didn't pass in a new report gains no pass, and adds nothing to its streak.
+  claim every name: TestName {
+    if (@has_passed(name) and not (old self).has_passed(name))
+        or @clean_streak(name) > (old self).clean_streak(name) {
+      any report in reports {
+        not (old @report_ids).has(report.id) and passes_in(report.results, name)
+      }
+    }
+  }
+
+  // Any failure outside quarantine fails the build.
+  claim every report in reports {
+    every name: TestName {
+      if fails_in(report.results, name) and not @quarantine().has(name) {
+        result.verdict.exit_code != 0
+      }
+    }
+  }
+
+  // An outage counts neither for nor against any test, and never passes the build.
+  claim if is_outage(combine(reports), policy) {
+    identical(@tests, old @tests) and result.verdict.exit_code != 0
+  }
+
+  @cap = policy.cap
+  results = combine(reports)
+  fresh = reports.filter(report => not @report_ids.has(report.id))
+  @report_ids.extend(reports.map(report => report.id))
+
+  var released = List<TestName>()
+  if not fresh.is_empty() {
+    @runs += 1
+    if is_outage(results, policy) {
+      @outages += 1
+    } else {
+      @revisions.add(revision)
+      number = @revisions.position(revision) else panic("the revision was just added")
+      released = learn(edit @tests, combine(fresh), number, @runs, policy)
+    }
+  }
+
+  verdict = judge(results, @quarantine(), policy)
+  Recorded { verdict, results, repeated_reports: reports.size - fresh.size, released }
+}
+
+// Returns the tests that earned their way back.
+fn learn(
+  edit tests: Map<TestName, TrackRecord>,
+  results: Results,
+  revision: Revision,
+  run: Size,
+  policy: Policy,
+) -> List<TestName> {
+  var released = List<TestName>()
+  for name, outcome in results {
+    if outcome == :skipped { continue }
+    edit record = tests.get_or_insert(name, TrackRecord())
+    if record.observe(outcome, revision, run, policy) { released.push(name) }
+  }
+
+  released.sorted()
+}

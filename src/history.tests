@@ -1,0 +1,56 @@
+import ./samples { results_of }
+
+const strict = Policy { cap: 1, evidence: 1, clean_runs: 2 }
+
+// Records a report that hasn't been seen before.
+fn History.run(
+  edit self,
+  revision: Str,
+  letters: Str,
+  policy: Policy = strict,
+) -> ignorable Recorded {
+  @record(revision, [Report { id: u64(@report_ids.size), results: results_of(letters) }], policy)
+}
+
+test "a flaky test beyond the cap fails the build until it gets a place" {
+  var history = History()
+  expect history.run("a", "PMP").verdict == :passed
+  expect history.run("b", "MPP").verdict == :failed
+  expect history.flaky_tests() == ["t1", "t0"] and history.quarantine() == ["t1"]
+
+  recorded = history.run("c", "FPP")
+  expect recorded.released == ["t1"] and recorded.verdict == :passed
+  expect history.quarantine() == ["t0"]
+}
+
+test "a lower cap sends the latest tests back to wait" {
+  var history = History()
+  history.run("a", "PMP", Policy { ..strict, cap: 2 })
+  history.run("b", "MFP", Policy { ..strict, cap: 2 })
+  expect history.quarantine() == ["t1", "t0"]
+  expect history.run("c", "FFP").verdict == :failed
+  expect history.quarantine() == ["t1"]
+}
+
+test "a rerun that passes after an outage is no evidence" {
+  var history = History()
+  expect history.run("a", "FFF").verdict == :outage
+  history.run("a", "PPP")
+  expect history.flaky_tests() == []
+}
+
+test "a repeated report beside a new one is judged, and not counted" {
+  seen = Report { id: 1, results: results_of("PF") }
+  var history = History()
+  _ = history.record("a", [seen, seen], strict)
+  recorded = history.record("a", [seen, Report { id: 2, results: results_of("SSP") }], strict)
+  expect recorded.verdict == :failed and recorded.repeated_reports == 1
+  expect history.tests["t0"].clean_streak == 1 and history.tests["t2"].clean_streak == 1
+}
+
+test "a revision is remembered however old it is" {
+  var history = History()
+  for revision in 0..500 { history.run("{revision}", "PP") }
+  history.run("0", "FP")
+  expect history.flaky_tests() == ["t0"]
+}
