@@ -1,0 +1,143 @@
+// Reads JUnit XML. Where a report is unclear about a test, the reading is the one that can't hide a
+// failure or make up a pass.
+import scan
+import ./reports { Outcome, Results, TestName }
+import ./xml_tags { Element }
+
+pub type InvalidReport { pub reason: Text }
+
+// Stands for a failure that belongs to no test, such as a build error. It never passes, so it can't
+// be quarantined.
+const stray_failure = "(failure outside any test)"
+
+type Kind = suite | test_case | other
+
+// An element that hasn't been closed yet.
+type Scope {
+  kind: Kind,
+  names: List<Text> = [],       // what it adds to a test's full name
+  outcome: Outcome = :passed,   // the worst that it or its children state
+  declared_failures: i128 = 0,  // by its attributes
+  listed_failures: i128 = 0,    // by the elements inside it
+}
+
+type Reader { scopes: List<Scope> = [], results: Results = Results(), has_root: Bool = false }
+
+pub fn parse(contents: [u8]) -> Results {
+  var reader = Reader {}
+
+  // What a test printed is often in the report, and needn't be UTF-8.
+  xml_tags.each_tag(contents.utf8_lossy(), tag => match tag {
+    :open(element) => reader.open(element)
+    :close => reader.close()
+  }) catch scan.ParseError(e) {
+    fail InvalidReport { reason: "line {e.line}: {e.message}" }
+  }
+
+  if not reader.has_root { fail InvalidReport { reason: "it's empty" } }
+  reader.results
+}
+
+fn Reader.open(edit self, element: Element) {
+  scope = scope_of(element)
+  if @scopes.is_empty() and scope.kind != :suite {
+    fail InvalidReport { reason: "expected <testsuites> or <testsuite>, not <{element.name}>" }
+  }
+
+  @has_root = true
+  @scopes.push(scope)
+}
+
+fn Reader.close(edit self) {
+  scope = @scopes.pop() else panic("only an open element is closed")
+  if scope.kind == :test_case { @add_result(scope.names, scope.outcome) }
+  if scope.kind == :suite
+      and (scope.outcome.has_failure or scope.declared_failures > scope.listed_failures) {
+    @add_result(scope.names + [stray_failure], :failed)
+  }
+
+  if edit @scopes.last() is some(parent) {
+    parent.listed_failures += max(scope.listed_failures, scope.declared_failures)
+    if scope.kind == :other { parent.outcome = worse(parent.outcome, scope.outcome) }
+  }
+}
+
+fn Reader.add_result(edit self, names: [Text], outcome: Outcome) {
+  name = full_name(@scopes.flat_map(scope => copy scope.names) + names)
+  @results[name] = worse(@results.get(name) else outcome, outcome)
+}
+
+fn scope_of(element: Element) -> Scope {
+  match element.name {
+    // This one's name is left out, since it tends to name the run.
+    "testsuites" => Scope { kind: :suite, declared_failures: declared_failures(element) }
+    "testsuite" => Scope {
+      kind: :suite,
+      names: [element.attribute("name")],
+      declared_failures: declared_failures(element),
+    }
+    "testcase" => Scope {
+      ..scope_stating(outcome_of_status(element.attribute("status").lower_ascii())),
+      kind: :test_case,
+      names: [element.attribute("classname"), element.attribute("name")],
+    }
+    else => scope_stating(outcome_of_child(element.name))
+  }
+}
+
+fn scope_stating(outcome: Outcome) -> Scope {
+  Scope { kind: :other, outcome, declared_failures: if outcome.has_failure { 1 } else { 0 } }
+}
+
+table outcome_of_status(status: Str) -> Outcome {
+  "fail" or "failed" or "error"       => :failed
+  "notrun" or "disabled" or "skipped" => :skipped
+  else                                => :passed
+}
+
+table outcome_of_child(name: Str) -> Outcome {
+  "failure" or "error" or "rerunFailure" or "rerunError" => :failed
+  "flakyFailure" or "flakyError" => :mixed
+  "skipped"                      => :skipped
+  else                           => :passed
+}
+
+table severity(outcome: Outcome) -> Int {
+  :passed  => 0
+  :skipped => 1
+  :mixed   => 2
+  :failed  => 3
+}
+
+fn worse(a: Outcome, b: Outcome) -> Outcome {
+  if severity(a) >= severity(b) { a } else { b }
+}
+
+fn declared_failures(suite: Element) -> i128 {
+  i128(read_count(suite, "failures")) + i128(read_count(suite, "errors"))
+}
+
+fn read_count(suite: Element, attribute: Str) -> u64 {
+  text = suite.attribute(attribute)
+  if text.is_empty() { return 0 }
+  text.to_u64() else fail InvalidReport { reason: "a suite's count of {attribute} isn't a number" }
+}
+
+// A class that's named after its suite appears once. Control characters are spelled out, so that a
+// name is safe to print, and can be typed.
+fn full_name(parts: [Text]) -> TestName {
+  var names = parts[..parts.size - 1].filter(part => not part.is_empty())
+  names.dedup()
+  names.push(parts[parts.size - 1])
+
+  var name = ""
+  for char in names.join(" > ").chars {
+    if char < ' ' or char.is_unsafe_to_print() {
+      name.add("\\u{Int(char).hex(4)}")
+    } else {
+      name.push_char(char)
+    }
+  }
+
+  name
+}

@@ -1,0 +1,89 @@
+import tasks
+
+fn listing(xml: [u8]) -> List<Text> { parse(xml).map((name, outcome) => "{name}: {outcome.name}") }
+
+fn outcome_with(children: Str, attributes: Str = "") -> Outcome {
+  results = parse("<testsuite><testcase name='t' {attributes}>{children}</testcase></testsuite>")
+  expect results.size == 1
+  results["t"]
+}
+
+const nested = """
+  <?xml version="1.0" encoding="utf-8"?>
+  <testsuites name="run 17">
+    <testsuite name="cart" errors="0" failures="1">
+      <testcase name="adds &lt;1>" classname="cart"/>
+      <testsuite name="tax" failures="1">
+        <testcase name="rounds" classname="Vat"><failure><![CDATA[1 < 2]]></failure></testcase>
+      </testsuite>
+    </testsuite>
+    <testcase name="top"><skipped/></testcase>
+    <!-- tests 3 -->
+  </testsuites>
+  """
+
+test "a test is named by its suites, its class and its own name" {
+  expect listing(nested)
+    == ["cart > adds <1>: passed", "cart > tax > Vat > rounds: failed", "top: skipped"]
+}
+
+test "each way to state an outcome" {
+  expect outcome_with(each("", "<system-out>failure</system-out>")) == :passed
+  expect outcome_with(each("<failure/>", "<error/>", "<rerunFailure/>", "<rerunError/>")) == :failed
+  expect outcome_with(each("<flakyFailure/>", "<flakyError/>")) == :mixed
+  expect outcome_with("", "status='notrun'") == :skipped
+  expect outcome_with("", "status='FAILED'") == :failed
+}
+
+test "a failure outweighs whatever else is said of a test" {
+  other = each("<skipped/>", "<flakyFailure/>")
+  expect outcome_with("<failure/>{other}") == :failed
+    and outcome_with("{other}<failure/>") == :failed
+}
+
+test "two tests with one name don't make a flaky one" {
+  expect listing(
+    "<testsuite><testcase name='t'><failure/></testcase><testcase name='t'/></testsuite>"
+  ) == ["t: failed"]
+}
+
+test "a failure outside any test is kept" {
+  stray = "s > (failure outside any test): failed"
+  expect listing("<testsuite name='s'><error/></testsuite>") == [stray]
+  expect listing("<testsuites errors='1'><testsuite name='s' errors='1'/></testsuites>") == [stray]
+  expect listing(
+    "<testsuite name='s' failures='2'><testcase name='t'><failure/></testcase></testsuite>"
+  ) == ["s > t: failed", stray]
+}
+
+test "control characters in a name are spelled out" {
+  expect listing("<testsuite><testcase name='a&#10;&#27;&#x202e;'/></testsuite>")
+    == [`a\u000a\u001b\u202e: passed`]
+}
+
+test "a test's output needn't be UTF-8" {
+  garbage: List<u8> = [0xff, 0]
+  expect listing(concat(["<testsuite><testcase name='t'>", garbage, "</testcase></testsuite>"]))
+    == ["t: passed"]
+}
+
+test "other documents are refused" {
+  expect parse(each("<html/>", "ok 1 - tap", "<testsuite errors='many'/>")) fails InvalidReport {
+    ..,
+  }
+}
+
+test "a report that was cut short anywhere is refused" {
+  for size in 0..nested.size {
+    expect parse(nested.bytes[..size]) fails InvalidReport { .. }
+  }
+}
+
+test "a damaged report causes no panic or hang" (position: u16, byte: u8) {
+  var damaged = copy nested.bytes
+  damaged[Int(position) % damaged.size] = byte
+  _ = tasks.isolated(
+    limits: tasks.Limits { cpu: :total(1s), memory: 1 << 28 },
+    () => (parse(damaged).size) catch InvalidReport(_) { 0 },
+  )
+}
