@@ -1,4 +1,5 @@
 // What test reports say, whatever their format. A run is one or more reports on one revision.
+import sha256
 
 // A test's full name, as it's printed.
 pub type TestName = Text
@@ -15,6 +16,13 @@ pub type Results = Map<TestName, Outcome>
 
 // Reports with the same id are the same report.
 pub data Report { id: u64, results: Results }
+
+// Every id is kept for good, so it's short. Even after ten million reports, the chance that a new
+// one is taken for a repeat is under one in a trillion.
+pub fn report_id(revision: Str, contents: [u8]) -> u64 {
+  digest = sha256.sha256(concat([sha256.sha256(contents), revision]))
+  digest.be64(0) else panic("a digest has 32 bytes")
+}
 
 fn Outcome.combined_with(self, other: Outcome) -> Outcome {
   claim result.has_pass == (@has_pass or other.has_pass)

@@ -14,3 +14,17 @@ pub fn results_of(letters: Str) -> Results {
   for at, letter in letters.bytes { results["t{at}"] = outcome_of(letter) }
   results
 }
+
+table child_for(outcome: Outcome) -> Str {
+  :passed  => ""
+  :failed  => "<failure/>"
+  :mixed   => "<flakyFailure/>"
+  :skipped => "<skipped/>"
+}
+
+// Writes the same run as a JUnit report.
+pub fn junit_of(letters: Str) -> Text {
+  cases = results_of(letters)
+    .map((name, outcome) => "<testcase name='{name}'>{child_for(outcome)}</testcase>")
+  "<testsuite>{cases.join("\n")}</testsuite>"
+}

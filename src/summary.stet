@@ -1,0 +1,57 @@
+// The text that the commands print.
+import ./history { History, Recorded }
+import ./reports { TestName }
+
+pub fn of_run(history: History, recorded: Recorded) -> Text {
+  quarantine = Set.of(history.quarantine())
+  failures = recorded.results.filter((_, outcome) => outcome.has_failure).keys().sorted()
+
+  headline(recorded)
+    + section("Failed outside quarantine", failures.filter(name => not quarantine.has(name)))
+    + section("Failed in quarantine", failures.filter(name => quarantine.has(name)))
+    + flaky_sections(history)
+    + section("Earned their way back", recorded.released)
+}
+
+fn headline(recorded: Recorded) -> Text {
+  passed = recorded.results.count((_, outcome) => outcome == :passed)
+  failed = recorded.results.count((_, outcome) => outcome.has_failure)
+  skipped = recorded.results.count((_, outcome) => outcome == :skipped)
+  verdict = recorded.verdict.name.upper_ascii()
+
+  var text = "{verdict}: {passed} passed, {failed} failed, {skipped} skipped\n"
+  if recorded.verdict == :outage {
+    text.add("Nearly everything failed, so this run counts neither for nor against any test.\n")
+  }
+
+  if recorded.repeated_reports > 0 {
+    repeats = recorded.repeated_reports.with_noun("report", "reports")
+    text.add("Not counted again: {repeats} that had already been read.\n")
+  }
+
+  text
+}
+
+fn flaky_sections(history: History) -> Text {
+  lines = history.flaky_tests().map(name => describe(history, name))
+  held = history.quarantine().size
+  quarantine = if held == 0 {
+    "\nQuarantine is empty.\n"
+  } else {
+    section("Quarantine ({held} of {history.cap})", lines[..held])
+  }
+
+  quarantine + section("Flaky, but waiting for a place in quarantine", lines[held..])
+}
+
+fn describe(history: History, name: TestName) -> Text {
+  record = history.tests[name]
+  revisions = record.flaked_on.size.with_noun("revision", "revisions")
+  "{name}  (flaked on {revisions}, clean streak {record.clean_streak})"
+}
+
+// A section with no lines is left out.
+fn section(title: Str, lines: [Text]) -> Text {
+  if lines.is_empty() { return "" }
+  "\n{title}:\n  {lines.join("\n  ")}\n"
+}
