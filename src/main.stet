@@ -19,6 +19,7 @@ data Options {
 type Command =
   // add one run's JUnit XML reports, and judge the build
   | record(reports: ReportFiles, RecordOptions)
+  | status  // list the tests that are flaky or under suspicion
 
 type ReportFiles = List<cli.File> where it.size > 0
 type RevisionName = Text where not it.is_blank(), "can't be blank"
@@ -82,10 +83,16 @@ fn record(history_path: Path, files: [cli.File], options: RecordOptions) -> u8 {
   exit_code
 }
 
+fn show_status(history_path: Path) -> u8 {
+  io.write_stdout(summary.of_history(history_file.decode(io.read(history_path))))
+  0
+}
+
 fn run_command_line(options: Options) -> u8 {
   history_path: Path = options.history?.path() else ".flaky-history"
   match options.command {
     :record(files, record_options) => record(history_path, files, record_options)
+    :status => show_status(history_path)
   }
 }
 

@@ -101,6 +101,22 @@ test "a report that's read twice is judged twice, and leaves the history as it w
   })
 }
 
+test "status shows the history" with scenarios {
+  with_tool(() => {
+    expect run_command("status") == refused(`".flaky-history": no such file or folder`)
+    for run in ["a PM", "b PF FP", "c FFF"] { _ = run_command("record --cap 4 -r {run}") }
+    expect run_command("status") == printed(0, """
+      2 tests, 3 runs, 1 outage
+
+      Quarantine (1 of 4):
+        t1  (flaked on 2 revisions, clean streak 0)
+
+      Under suspicion:
+        t0  (flaked on 1 revision, clean streak 0)
+      """)
+  })
+}
+
 test "bad input records nothing" with scenarios {
   with_tool(() => {
     expect run_command("record -r a PP x") == refused(`"x": no such file or folder`)
@@ -134,6 +150,7 @@ test "a verdict that can't be printed doesn't pass the build" with scenarios {
 table Concurrent | arguments: Str {
   record_pass    | "record -r b PP"
   record_failure | "record -r b PF"
+  status         | "status"
 }
 
 test "two commands at once act as if one ran after the other" (

@@ -13,6 +13,17 @@ pub fn of_run(history: History, recorded: Recorded) -> Text {
     + section("Earned their way back", recorded.released)
 }
 
+pub fn of_history(history: History) -> Text {
+  tests = history.tests.size.with_noun("test", "tests")
+  runs = history.runs.with_noun("run", "runs")
+  outages = history.outages.with_noun("outage", "outages")
+  suspects = history.tests.filter((_, record) => record.is_suspect()).keys().sorted()
+
+  "{tests}, {runs}, {outages}\n"
+    + flaky_sections(history)
+    + section("Under suspicion", suspects.map(name => describe(history, name)))
+}
+
 fn headline(recorded: Recorded) -> Text {
   passed = recorded.results.count((_, outcome) => outcome == :passed)
   failed = recorded.results.count((_, outcome) => outcome.has_failure)

@@ -28,6 +28,8 @@ pub fn TrackRecord.new() -> TrackRecord {
 
 pub fn TrackRecord.is_flaky(self) -> Bool { @flaky_since is not none }
 
+pub fn TrackRecord.is_suspect(self) -> Bool { @flaked_on.size > 0 and not @is_flaky() }
+
 // Takes in the test's outcome in one run. Returns true if that earned the test its way back.
 pub fn TrackRecord.observe(
   edit self,
