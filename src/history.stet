@@ -113,6 +113,15 @@ pub fn History.record(edit self, revision: Str, reports: [Report], policy: Polic
   Recorded { verdict, results, repeated_reports: reports.size - fresh.size, released }
 }
 
+// A test that no longer runs can't earn its way back, and would hold its place for good. Returns
+// false if there's no such test.
+pub fn History.forget(edit self, name: Str) -> Bool {
+  claim not @tests.has(name)
+  claim identical(self, History { ..old self, tests: @tests })
+
+  @tests.swap_remove(name) is not none
+}
+
 // Returns the tests that earned their way back.
 fn learn(
   edit tests: Map<TestName, TrackRecord>,

@@ -19,7 +19,8 @@ data Options {
 type Command =
   // add one run's JUnit XML reports, and judge the build
   | record(reports: ReportFiles, RecordOptions)
-  | status  // list the tests that are flaky or under suspicion
+  | status              // list the tests that are flaky or under suspicion
+  | forget(name: Text)  // drop a deleted or renamed test, to free its place
 
 type ReportFiles = List<cli.File> where it.size > 0
 type RevisionName = Text where not it.is_blank(), "can't be blank"
@@ -88,11 +89,22 @@ fn show_status(history_path: Path) -> u8 {
   0
 }
 
+fn forget(history_path: Path, name: Str) -> u8 {
+  io.update(history_path, saved => {
+    var known = history_file.decode(saved else fail io.error(history_path, :missing))
+    if not known.forget(name) { fail Refusal { message: "no test is named {name}" } }
+    history_file.encode(known)
+  })
+
+  0
+}
+
 fn run_command_line(options: Options) -> u8 {
   history_path: Path = options.history?.path() else ".flaky-history"
   match options.command {
     :record(files, record_options) => record(history_path, files, record_options)
     :status => show_status(history_path)
+    :forget(name) => forget(history_path, name)
   }
 }
 

@@ -117,6 +117,21 @@ test "status shows the history" with scenarios {
   })
 }
 
+test "forgetting a test gives its place to the next one" with scenarios {
+  with_tool(() => {
+    expect run_command("forget t0") == refused(`".flaky-history": no such file or folder`)
+    expect run_command("record -r a --cap 1 --evidence 1 PF FP").exit_code == 1
+    expect run_command("forget t0") == CommandResult {}
+    expect run_command("forget t0") == refused("no test is named t0")
+    expect run_command("status") == printed(0, """
+      1 test, 1 run, 0 outages
+
+      Quarantine (1 of 1):
+        t1  (flaked on 1 revision, clean streak 0)
+      """)
+  })
+}
+
 test "bad input records nothing" with scenarios {
   with_tool(() => {
     expect run_command("record -r a PP x") == refused(`"x": no such file or folder`)
