@@ -1,8 +1,10 @@
 // These tests run the real main on a simulated machine.
+import random
 import server/scenarios {
   CommandResult, check_all_or_nothing, check_concurrent, read_file, read_file_bytes, run_command,
   start_command, write_file,
 }
+import ./model { Model, model_options }
 import ./samples { junit_of }
 
 // Runs commands on a machine with a few reports, each named for its outcomes.
@@ -182,5 +184,37 @@ test "whatever fails, a run is recorded once or not at all" with scenarios {
   with_tool(() => {
     expect run_command("record -r a PM").exit_code == 1
     check_all_or_nothing("record -r b PM")
+  })
+}
+
+// t0 never passes. The others pass often enough to be released.
+fn random_report(edit rng: random.Rng) -> Text {
+  var letters = ""
+  for choices in ["FSSS", "PPPPFMS", "PPPFMS", "PPFMS"] {
+    letters.push_char(Char(choices[rng.below(choices.size)]))
+  }
+
+  letters
+}
+
+test "a long series of runs matches the model" (seed: u64) with scenarios {
+  with_tool(() => {
+    var rng = random.new(seed), model = Model()
+    for step in 0..40 {
+      revision = step / 5 + rng.below(3)
+      reports = List.filled_by(1 + rng.below(4) / 3, _ => random_report(edit rng))
+      for letters in reports { write_file(letters, junit_of(letters)) }
+
+      for _ in 0..=rng.below(5) / 4 {
+        (exit_code, released) = model.record(revision, reports)
+        result = run_command("record {model_options} -r {revision} {reports.join(" ")}")
+        expect result.exit_code == exit_code
+        (_, listed) = result.stdout.cut_text("Earned their way back:")
+        expect (listed else "").words().list().join(" ") == released.join(" ")
+      }
+
+      status = run_command("status").stdout
+      expect status == model.status() and not status.contains("t0")
+    }
   })
 }

@@ -1,0 +1,103 @@
+// A slow, plain version of the README's rules, which calls none of the program's code. It keeps a
+// log of each test's results, and works everything out from that. A report is a letter for each
+// test, as in samples.tests.
+
+pub const model_options = "--cap 2 --evidence 2 --clean-runs 3 --outage-percent 75"
+
+data Entry { run: Int, revision: Int, passed: Bool, failed: Bool }
+
+pub type Model {
+  seen: List<(Int, Text)> = [],
+  logs: List<List<Entry>> = [[], [], [], []],
+  runs: Int = 0,
+  outages: Int = 0,
+}
+
+pub fn Model.new() -> Model { Model {} }
+
+fn evidence(log: [Entry]) -> Int {
+  failed_on = Set.of(log.filter(entry => entry.failed).map(entry => entry.revision))
+  failed_on.count(revision => log.any(entry => entry.passed and entry.revision == revision))
+}
+
+fn streak(log: [Entry]) -> Int {
+  last = log.last() else return 0
+  before = log[..log.size - 1]
+  if last.failed or evidence(log) > evidence(before) { 0 } else { streak(before) + 1 }
+}
+
+fn Model.flaky(self) -> List<Int> {
+  var found = List<Int>()
+  for run in 1..=@runs {
+    for at, log in @logs {
+      if evidence(log.filter(entry => entry.run <= run)) >= 2 { found.push_unique(at) }
+    }
+  }
+
+  found
+}
+
+// Returns the exit code, and the tests that were released.
+pub fn Model.record(edit self, revision: Int, reports: [Text]) -> (Int, List<Text>) {
+  all = [0, 1, 2, 3]
+  failed = all.filter(at => reports.any(report => report[at] is 'F' | 'M'))
+  ran = all.count(at => reports.any(report => report[at] != 'S'))
+  is_outage = failed.size >= 3 and failed.size * 4 >= ran * 3
+
+  fresh = reports.filter(report => not @seen.has((revision, copy report)))
+  for report in fresh { @seen.push((revision, report)) }
+  if not fresh.is_empty() {
+    @runs += 1
+    if is_outage { @outages += 1 }
+  }
+
+  if is_outage { return (3, []) }
+
+  var released = List<Text>()
+  for at in all {
+    entry = Entry {
+      run: @runs,
+      revision,
+      passed: fresh.any(report => report[at] is 'P' | 'M'),
+      failed: fresh.any(report => report[at] is 'F' | 'M'),
+    }
+
+    edit log = @logs[at]
+    if entry.passed or entry.failed { log.push(entry) }
+    if evidence(log) >= 2 and streak(log) >= 3 {
+      released.push("t{at}")
+      for edit earlier in log { earlier.failed = false }
+    }
+  }
+
+  flaky = @flaky()
+  (if failed.all(at => flaky.first_items(2).has(at)) { 0 } else { 1 }, released)
+}
+
+// Returns what the status command should print.
+pub fn Model.status(self) -> Text {
+  flaky = @flaky()
+  held = min(flaky.size, 2)
+  var text = "{@logs.count(log => log.size > 0).with_noun("test", "tests")}, "
+    + "{@runs.with_noun("run", "runs")}, {@outages.with_noun("outage", "outages")}\n"
+  text.add(if held == 0 { "\nQuarantine is empty.\n" } else { "\nQuarantine ({held} of 2):\n" })
+  for place, at in flaky {
+    if place == 2 {
+      text.add("\nFlaky, but waiting for a place in quarantine:\n")
+    }
+
+    text.add(@line(at))
+  }
+
+  for place, at in [0, 1, 2, 3].filter(each => evidence(@logs[each]) == 1) {
+    if place == 0 { text.add("\nUnder suspicion:\n") }
+    text.add(@line(at))
+  }
+
+  text
+}
+
+fn Model.line(self, at: Int) -> Text {
+  revisions = evidence(@logs[at]).with_noun("revision", "revisions")
+  "  t{at}  (flaked on {revisions}, clean streak {streak(@logs[at])})\n"
+}

@@ -1,0 +1,35 @@
+#!/bin/sh
+# Runs a suite of 200,000 tests through the built program, $PROGRAM, and checks that the history
+# stays compact.
+set -eu
+
+# Writes a report in which every Nth test fails, or none if N is 0.
+report() {
+  awk -v every="$1" 'BEGIN {
+    print "<testsuite name=\"large\">"
+    for (i = 0; i < 200000; i++) {
+      failure = (every && i % every == 0) ? "<failure/>" : ""
+      printf "<testcase classname=\"c%d\" name=\"t%d\">%s</testcase>\n", i / 100, i, failure
+    }
+    print "</testsuite>"
+  }'
+}
+
+report 0 > pass.xml
+report 2 > half.xml
+
+"$PROGRAM" record -r 1 pass.xml > out
+first_size=$(wc -c < .flaky-history)
+for revision in 2 3 4 5; do "$PROGRAM" record -r "$revision" pass.xml > out; done
+test "$(wc -c < .flaky-history)" -lt $((first_size + 100))
+
+"$PROGRAM" record -r 1 --evidence 1 --cap 100000 half.xml > out
+grep -qx 'PASSED: 100000 passed, 100000 failed, 0 skipped' out
+
+"$PROGRAM" forget 'large > c0 > t0'
+"$PROGRAM" status > out
+grep -qx 'Quarantine (99999 of 100000):' out
+
+"$PROGRAM" record -r 6 --clean-runs 1 pass.xml > out
+grep -qx 'Quarantine is empty.' out
+test "$(grep -c '^  large > ' out)" = 99999
