@@ -39,9 +39,13 @@ pub spec fn History.clean_streak(self, name: TestName) -> Int {
   @tests.get(name)?.clean_streak else 0
 }
 
+pub spec fn History.is_flaky(self, name: TestName) -> Bool {
+  @tests.get(name) is some(record) and record.flaky_since is not none
+}
+
 // Lists the flaky tests in the order that they were found, and those of one run by name.
 pub fn History.flaky_tests(self) -> List<TestName> {
-  claim every name in result { @tests.get(name) is some(record) and record.is_flaky() }
+  claim every name: TestName { result.has(name) == @is_flaky(name) }
 
   // A test that has only ever failed is never called flaky.
   claim every name in result { @has_passed(name) }
@@ -75,6 +79,13 @@ pub fn History.record(edit self, revision: Str, reports: [Report], policy: Polic
       any report in reports {
         not (old @report_ids).has(report.id) and passes_in(report.results, name)
       }
+    }
+  }
+
+  // No flaky test is let go before it has had enough clean runs.
+  claim every name: TestName {
+    if (old self).is_flaky(name) and not @is_flaky(name) {
+      @clean_streak(name) >= policy.clean_runs
     }
   }
 
