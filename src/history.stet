@@ -99,28 +99,35 @@ pub fn History.record(edit self, revision: Str, reports: [Report], policy: Polic
   }
 
   // An outage counts neither for nor against any test, and never passes the build.
-  claim if is_outage(combine(reports), policy) {
+  claim if is_outage(
+    combine(reports.filter(report => not (old @report_ids).has(report.id))),
+    policy,
+  ) {
     identical(@tests, old @tests) and result.verdict.exit_code != 0
   }
 
   @cap = policy.cap
-  results = combine(reports)
   fresh = reports.filter(report => not @report_ids.has(report.id))
   @report_ids.extend(reports.map(report => report.id))
+
+  // A repeated report has no say in this, or it could hide an outage in the new ones.
+  fresh_results = combine(fresh)
+  is_new_outage = is_outage(fresh_results, policy)
 
   var released = List<TestName>()
   if not fresh.is_empty() {
     @runs += 1
-    if is_outage(results, policy) {
+    if is_new_outage {
       @outages += 1
     } else {
       @revisions.add(revision)
       number = @revisions.position(revision) else panic("the revision was just added")
-      released = learn(edit @tests, combine(fresh), number, @runs, policy)
+      released = learn(edit @tests, fresh_results, number, @runs, policy)
     }
   }
 
-  verdict = judge(results, @quarantine(), policy)
+  results = combine(reports)
+  verdict = if is_new_outage { Verdict.outage } else { judge(results, @quarantine(), policy) }
   Recorded { verdict, results, repeated_reports: reports.size - fresh.size, released }
 }
 
@@ -141,6 +148,19 @@ fn learn(
   run: Size,
   policy: Policy,
 ) -> List<TestName> {
+  // Only a pass adds to a test's streak, or to the revisions that it has passed on.
+  claim every name, record in tests {
+    passes_in(results, name) or record.clean_streak <= ((old tests).get(name)?.clean_streak else 0)
+  }
+
+  claim every name, record in tests {
+    every other: Revision {
+      if record.passed_on.has(other) and not passes_in(results, name) {
+        (old tests).get(name) is some(before) and before.passed_on.has(other)
+      }
+    }
+  }
+
   var released = List<TestName>()
   for name, outcome in results {
     if outcome == :skipped { continue }

@@ -48,6 +48,20 @@ test "a repeated report beside a new one is judged, and not counted" {
   expect history.tests["t0"].clean_streak == 1 and history.tests["t2"].clean_streak == 1
 }
 
+test "a repeated report neither hides an outage nor causes one" {
+  healthy = Report { id: 1, results: results_of("PPP") }
+  broken = Report { id: 2, results: results_of("FFF") }
+  var history = History()
+  _ = history.record("a", [if each(true, false) { healthy } else { broken }], strict)
+  expect history.record("a", [healthy, broken], strict).verdict == :outage
+  expect history.outages == 1 and history.tests["t0"].clean_streak == 1
+
+  large = Report { id: 3, results: results_of("PPPPPP") }
+  _ = history.record("b", [large], strict)
+  expect history.record("b", [large, Report { ..broken, id: 4 }], strict).verdict == :outage
+  expect history.flaky_tests() == []
+}
+
 test "a revision is remembered however old it is" {
   var history = History()
   for revision in 0..500 { history.run("{revision}", "PP") }

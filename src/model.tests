@@ -4,6 +4,8 @@
 
 pub const model_options = "--cap 2 --evidence 2 --clean-runs 3 --outage-percent 75"
 
+const all_tests = [0, 1, 2, 3]
+
 data Entry { run: Int, revision: Int, passed: Bool, failed: Bool }
 
 pub type Model {
@@ -26,6 +28,15 @@ fn streak(log: [Entry]) -> Int {
   if last.failed or evidence(log) > evidence(before) { 0 } else { streak(before) + 1 }
 }
 
+fn failures(reports: [Text]) -> List<Int> {
+  all_tests.filter(at => reports.any(report => report[at] is 'F' | 'M'))
+}
+
+fn is_outage(reports: [Text]) -> Bool {
+  ran = all_tests.count(at => reports.any(report => report[at] != 'S'))
+  failures(reports).size >= 3 and failures(reports).size * 4 >= ran * 3
+}
+
 fn Model.flaky(self) -> List<Int> {
   var found = List<Int>()
   for run in 1..=@runs {
@@ -39,22 +50,17 @@ fn Model.flaky(self) -> List<Int> {
 
 // Returns the exit code, and the tests that were released.
 pub fn Model.record(edit self, revision: Int, reports: [Text]) -> (Int, List<Text>) {
-  all = [0, 1, 2, 3]
-  failed = all.filter(at => reports.any(report => report[at] is 'F' | 'M'))
-  ran = all.count(at => reports.any(report => report[at] != 'S'))
-  is_outage = failed.size >= 3 and failed.size * 4 >= ran * 3
-
   fresh = reports.filter(report => not @seen.has((revision, copy report)))
   for report in fresh { @seen.push((revision, report)) }
   if not fresh.is_empty() {
     @runs += 1
-    if is_outage { @outages += 1 }
+    if is_outage(fresh) { @outages += 1 }
   }
 
-  if is_outage { return (3, []) }
+  if is_outage(fresh) { return (3, []) }
 
   var released = List<Text>()
-  for at in all {
+  for at in all_tests {
     entry = Entry {
       run: @runs,
       revision,
@@ -70,8 +76,9 @@ pub fn Model.record(edit self, revision: Int, reports: [Text]) -> (Int, List<Tex
     }
   }
 
+  if is_outage(reports) { return (3, released) }
   flaky = @flaky()
-  (if failed.all(at => flaky.first_items(2).has(at)) { 0 } else { 1 }, released)
+  (if failures(reports).all(at => flaky.first_items(2).has(at)) { 0 } else { 1 }, released)
 }
 
 // Returns what the status command should print.
@@ -89,7 +96,7 @@ pub fn Model.status(self) -> Text {
     text.add(@line(at))
   }
 
-  for place, at in [0, 1, 2, 3].filter(each => evidence(@logs[each]) == 1) {
+  for place, at in all_tests.filter(each => evidence(@logs[each]) == 1) {
     if place == 0 { text.add("\nUnder suspicion:\n") }
     text.add(@line(at))
   }

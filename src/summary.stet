@@ -32,7 +32,7 @@ fn headline(recorded: Recorded) -> Text {
 
   var text = "{verdict}: {passed} passed, {failed} failed, {skipped} skipped\n"
   if recorded.verdict == :outage {
-    text.add("Nearly everything failed, so this run counts neither for nor against any test.\n")
+    text.add("Nearly everything failed. An outage counts neither for nor against any test.\n")
   }
 
   if recorded.repeated_reports > 0 {
