@@ -17,3 +17,26 @@
 5. The quarantine never holds more tests than the cap.
 6. An outage counts neither for nor against any test, and never passes the build.
 7. A flaky test earns its way back after enough clean runs in a row, and no sooner.
+
+## Other rules
+- The files of one command are one run, and add at most 1 to a streak. A pass in one file and a
+  failure in another are evidence, so give each platform of a build matrix its own history.
+- Only a run's new reports are learned from, and only they decide whether to ignore it as an outage.
+  The verdict also covers the repeated ones, by today's quarantine.
+- A pass that gives new evidence isn't a clean run, and sets the streak to 0. Other passes on one
+  revision each count.
+- Evidence doesn't expire until a release. A new `--evidence` applies from a test's next evidence.
+- A test that's waiting for a place can earn its way back too. Tests found in one run queue by name.
+- A new `--cap` applies at once, even with an outage or a repeated report. A lower one sends the
+  latest tests back to wait.
+- A test that passed on a retry (`flakyFailure`, `flakyError`) both failed and passed. That's
+  evidence, counts toward an outage, and fails the build outside quarantine.
+- A test is known by its suites, class and name, joined by ` > `. Control characters are written as
+  `\u000a`. Reports are read as UTF-8, and other bytes become U+FFFD.
+- An `error` is a failure, and a failure outweighs a skip. A `status` attribute can state either.
+- A suite with an error of its own, or that counts more failures than it lists, fails the build as
+  "(failure outside any test)".
+- A run with no tests, or with any report that can't be read, is refused whole. One whose tests were
+  all skipped passes.
+- Revisions are compared as text, without spaces around them, so a short hash isn't the long one.
+- Only `record` creates a history, and one that can't be read is never replaced.
