@@ -23,6 +23,9 @@
   failure in another are evidence, so give each platform of a build matrix its own history.
 - Only a run's new reports are learned from, and only they decide whether to ignore it as an outage.
   The verdict also covers the repeated ones, by today's quarantine.
+- If a command's new reports are an outage, but not all of its reports together, that same set of
+  reports is an outage from then on, in any order and with any options. Any other set is judged
+  afresh.
 - A pass that gives new evidence isn't a clean run, and sets the streak to 0. Other passes on one
   revision each count.
 - Evidence doesn't expire until a release. A new `--evidence` applies from a test's next evidence.

@@ -1,7 +1,7 @@
 // All that has been learned from the runs so far.
 import bytes { Bytes }
 import ./policy { Policy }
-import ./reports { Report, Results, TestName, combine, fails_in, passes_in }
+import ./reports { Report, Results, RunId, TestName, combine, fails_in, passes_in, run_id }
 import ./revisions { Revision }
 import ./track_record { TrackRecord }
 import ./verdict { Verdict, is_outage, judge }
@@ -13,6 +13,9 @@ pub type History {
   pub readonly runs: Size,  // including outages
   pub readonly outages: Size,
   pub readonly cap: Size,  // as it was last given
+  // The runs whose new reports were an outage, though all of their reports together aren't. When
+  // such a run is repeated, nothing else says which of its reports were new.
+  hidden_outages: Set<RunId> = Set(),
 }
 
 pub History is Bytes { is_saved = true }
@@ -127,7 +130,10 @@ pub fn History.record(edit self, revision: Str, reports: [Report], policy: Polic
   }
 
   results = combine(reports)
-  verdict = if is_new_outage { Verdict.outage } else { judge(results, @quarantine(), policy) }
+  run = run_id(reports)
+  if is_new_outage and not is_outage(results, policy) { @hidden_outages.add(run) }
+  is_known_outage = if fresh.is_empty() { @hidden_outages.has(run) } else { is_new_outage }
+  verdict = if is_known_outage { Verdict.outage } else { judge(results, @quarantine(), policy) }
   Recorded { verdict, results, repeated_reports: reports.size - fresh.size, released }
 }
 

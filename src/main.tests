@@ -103,6 +103,25 @@ test "a report that's read twice is judged twice, and leaves the history as it w
   })
 }
 
+test "an outage beside a repeated report is still one when it's repeated" with scenarios {
+  with_tool(() => {
+    for letters in ["MMMP", "SSSPPP"] { write_file(letters, junit_of(letters)) }
+    expect run_command("record -r a --evidence 1 MMMP").exit_code == 0
+    expect run_command("record -r b SSSPPP").exit_code == 0
+    expect run_command("record -r b SSSPPP FFF").exit_code == 3
+
+    // Only half of these tests fail, and all of those are in quarantine.
+    before = read_file_bytes(".flaky-history")
+    for reports in ["SSSPPP FFF", "FFF SSSPPP", "FFF SSSPPP FFF"] {
+      expect run_command("record -r b {reports}").exit_code == 3
+    }
+
+    expect run_command("record -r b SSSPPP").exit_code == 0
+    expect read_file_bytes(".flaky-history") == before
+    expect run_command("record -r b SSSPPP PP").exit_code == 0
+  })
+}
+
 test "status shows the history" with scenarios {
   with_tool(() => {
     expect run_command("status") == refused(`".flaky-history": no such file or folder`)

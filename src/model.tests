@@ -12,7 +12,7 @@ pub type Model {
   seen: List<(Int, Text)> = [],
   logs: List<List<Entry>> = [[], [], [], []],
   runs: Int = 0,
-  outages: Int = 0,
+  outages: List<(Int, Set<Text>)> = [],  // each one's revision, and all the reports that it gave
 }
 
 pub fn Model.new() -> Model { Model {} }
@@ -52,12 +52,9 @@ fn Model.flaky(self) -> List<Int> {
 pub fn Model.record(edit self, revision: Int, reports: [Text]) -> (Int, List<Text>) {
   fresh = reports.filter(report => not @seen.has((revision, copy report)))
   for report in fresh { @seen.push((revision, report)) }
-  if not fresh.is_empty() {
-    @runs += 1
-    if is_outage(fresh) { @outages += 1 }
-  }
-
-  if is_outage(fresh) { return (3, []) }
+  if not fresh.is_empty() { @runs += 1 }
+  if is_outage(fresh) { @outages.push((revision, Set.of(reports))) }
+  if @outages.has((revision, Set.of(reports))) { return (3, []) }
 
   var released = List<Text>()
   for at in all_tests {
@@ -86,7 +83,7 @@ pub fn Model.status(self) -> Text {
   flaky = @flaky()
   held = min(flaky.size, 2)
   var text = "{@logs.count(log => log.size > 0).with_noun("test", "tests")}, "
-    + "{@runs.with_noun("run", "runs")}, {@outages.with_noun("outage", "outages")}\n"
+    + "{@runs.with_noun("run", "runs")}, {@outages.size.with_noun("outage", "outages")}\n"
   text.add(if held == 0 { "\nQuarantine is empty.\n" } else { "\nQuarantine ({held} of 2):\n" })
   for place, at in flaky {
     if place == 2 {

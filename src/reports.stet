@@ -24,6 +24,16 @@ pub fn report_id(revision: Str, contents: [u8]) -> u64 {
   digest.be64(0) else panic("a digest has 32 bytes")
 }
 
+// Runs with the same reports have the same id, whatever their order and however often each is
+// given.
+pub type RunId = List<u64>
+
+pub fn run_id(reports: [Report]) -> RunId {
+  var ids = reports.map(report => report.id).sorted()
+  ids.dedup()
+  ids
+}
+
 fn Outcome.combined_with(self, other: Outcome) -> Outcome {
   claim result.has_pass == (@has_pass or other.has_pass)
   claim result.has_failure == (@has_failure or other.has_failure)
