@@ -46,21 +46,63 @@ pub spec fn History.is_flaky(self, name: TestName) -> Bool {
   @tests.get(name) is some(record) and record.flaky_since is not none
 }
 
+// Whether both tests are flaky, and an earlier run showed the first one to be.
+pub spec fn History.was_found_before(self, first: TestName, second: TestName) -> Bool {
+  @tests.get(first) is some(a)
+    and a.flaky_since is some(earlier)
+    and @tests.get(second) is some(b)
+    and b.flaky_since is some(later)
+    and earlier < later
+}
+
 // Lists the flaky tests in the order that they were found, and those of one run by name.
 pub fn History.flaky_tests(self) -> List<TestName> {
   claim every name: TestName { result.has(name) == @is_flaky(name) }
+  claim result.all_distinct(name => name)
+  claim every later in 0..result.size {
+    every earlier in 0..later { not @was_found_before(result[later], result[earlier]) }
+  }
 
   // A test that has only ever failed is never called flaky.
   claim every name in result { @has_passed(name) }
+
+  prove every name: TestName {
+    if @is_flaky(name) { @has_passed(name) }
+  } by {
+    flaky_test_has_passed(self, name)
+  }
 
   found = @tests.filter_map((name, record) => record.flaky_since.map(run => (run, copy name)))
   found.sorted().map(((_, name)) => copy name)
 }
 
+proof fn flaky_test_has_passed(history: History, name: TestName) {
+  claim if history.is_flaky(name) { history.has_passed(name) }
+
+  if history.tests.get(name) is some(record) and record.flaky_since is not none {
+    // Its first piece of evidence is a revision that it passed on.
+    prove record.passed_on.has(record.flaked_on[0])
+  }
+}
+
 // The first flaky tests are in quarantine, and the rest wait for a place.
 pub fn History.quarantine(self) -> List<TestName> {
   claim result.size <= @cap
-  claim every name in result { @has_passed(name) }
+  claim every name in result { @is_flaky(name) and @has_passed(name) }
+
+  // No flaky test waits while a place is free, and none takes up two places.
+  claim every name: TestName {
+    if @is_flaky(name) and not result.has(name) { result.size == @cap }
+  }
+
+  claim result.all_distinct(name => name)
+
+  // No test jumps the queue.
+  claim every held in result {
+    every name: TestName {
+      if @was_found_before(name, held) { result.has(name) }
+    }
+  }
 
   copy @flaky_tests().first_items(@cap)
 }
