@@ -13,10 +13,15 @@ pub type TrackRecord {
 }
   claim every revision in @flaked_on { @passed_on.has(revision) and @failed_on.has(revision) }
   claim if @flaky_since is not none { @flaked_on.size > 0 }
+  claim every method {
+    if (old self).has_exact_evidence() { @has_exact_evidence() }
+  }
 
 pub TrackRecord is Bytes
 
 pub fn TrackRecord.new() -> TrackRecord {
+  claim result.has_exact_evidence()
+
   TrackRecord {
     passed_on: RevisionSet(),
     failed_on: RevisionSet(),
@@ -29,6 +34,17 @@ pub fn TrackRecord.new() -> TrackRecord {
 pub fn TrackRecord.is_flaky(self) -> Bool { @flaky_since is not none }
 
 pub fn TrackRecord.is_suspect(self) -> Bool { @flaked_on.size > 0 and not @is_flaky() }
+
+pub spec fn TrackRecord.has_both_on(self, revision: Revision) -> Bool {
+  @passed_on.has(revision) and @failed_on.has(revision)
+}
+
+// Each revision with both outcomes is evidence, and only once. A claim on the type would be tested
+// whenever a history is read, which this can't be.
+pub spec fn TrackRecord.has_exact_evidence(self) -> Bool {
+  @flaked_on.all_distinct(revision => revision)
+    and every revision: Revision { @flaked_on.has(revision) == @has_both_on(revision) }
+}
 
 // Takes in the test's outcome in one run. Returns true if that earned the test its way back.
 pub fn TrackRecord.observe(
@@ -50,12 +66,44 @@ pub fn TrackRecord.observe(
     }
   }
 
+  claim every other: Revision {
+    if (old @failed_on).has(other) or (other == revision and outcome.has_failure) {
+      result or @failed_on.has(other)
+    }
+  }
+
+  // A revision becomes evidence as soon as it has both outcomes, and stays so until a release.
+  claim if not result {
+    @flaked_on
+      == if outcome != :skipped and @has_both_on(revision) and not (old @flaked_on).has(revision) {
+        old @flaked_on + [revision]
+      } else {
+        old @flaked_on
+      }
+  }
+
+  claim if result {
+    @flaked_on.is_empty() and every other: Revision { not @failed_on.has(other) }
+  }
+
+  // A test becomes flaky exactly when new evidence leaves it with enough. It then keeps its place
+  // in the queue.
+  claim if not (old self).is_flaky() {
+    @is_flaky() == (@flaked_on.size > old @flaked_on.size and @flaked_on.size >= policy.evidence)
+  }
+
+  claim if @flaky_since is some(since) { since == (old @flaky_since else run) }
+
   // Only a pass adds to a clean streak, and any failure ends it.
   claim if outcome == :skipped { identical(self, old self) }
   claim if outcome is :failed | :mixed { @clean_streak == 0 }
   claim @clean_streak <= old @clean_streak + 1
   claim if outcome == :passed and not (old @failed_on).has(revision) {
     @clean_streak == old @clean_streak + 1
+  }
+
+  claim if outcome == :passed {
+    @clean_streak == if @flaked_on.size > old @flaked_on.size { 0 } else { old @clean_streak + 1 }
   }
 
   // A test stops being flaky exactly when a pass completes its streak.
