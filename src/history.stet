@@ -1,7 +1,9 @@
 // All that has been learned from the runs so far.
 import bytes { Bytes }
 import ./policy { Policy }
-import ./reports { Report, Results, RunId, TestName, combine, fails_in, passes_in, run_id }
+import ./reports {
+  Report, Results, RunId, TestName, combine, fails_in, outcome_in, passes_in, run_id,
+}
 import ./revisions { Revision }
 import ./track_record { TrackRecord }
 import ./verdict { Verdict, is_outage, judge }
@@ -107,31 +109,49 @@ pub fn History.quarantine(self) -> List<TestName> {
   copy @flaky_tests().first_items(@cap)
 }
 
+// What the reports that haven't been read before say of each test.
+pub fn History.new_results(self, reports: [Report]) -> Results {
+  claim every name: TestName {
+    passes_in(result, name)
+      == any report in reports { not @has_read(report) and passes_in(report.results, name) }
+  }
+
+  claim every name: TestName {
+    fails_in(result, name)
+      == any report in reports { not @has_read(report) and fails_in(report.results, name) }
+  }
+
+  combine(reports.filter(report => not @has_read(report)))
+}
+
+pub fn History.has_read(self, report: Report) -> Bool { @report_ids.has(report.id) }
+
 pub fn History.record(edit self, revision: Str, reports: [Report], policy: Policy) -> Recorded {
+  spec was = old self
   claim @cap == policy.cap
 
   // Reading a report twice changes no count.
-  claim every report in reports { @report_ids.has(report.id) }
-  claim every id in old @report_ids { @report_ids.has(id) }
-  claim if reports.all(report => (old @report_ids).has(report.id)) {
+  claim every id: u64 {
+    @report_ids.has(id) == (was.report_ids.has(id) or any report in reports { report.id == id })
+  }
+
+  claim if reports.all(report => was.report_ids.has(report.id)) {
     identical(self, History { ..old self, cap: policy.cap })
   }
 
   // A test that didn't pass in a new report gains no pass, and adds nothing to its streak.
   claim every name: TestName {
-    if (@has_passed(name) and not (old self).has_passed(name))
-        or @clean_streak(name) > (old self).clean_streak(name) {
+    if (@has_passed(name) and not was.has_passed(name))
+        or @clean_streak(name) > was.clean_streak(name) {
       any report in reports {
-        not (old @report_ids).has(report.id) and passes_in(report.results, name)
+        not was.report_ids.has(report.id) and passes_in(report.results, name)
       }
     }
   }
 
   // No flaky test is let go before it has had enough clean runs.
   claim every name: TestName {
-    if (old self).is_flaky(name) and not @is_flaky(name) {
-      @clean_streak(name) >= policy.clean_runs
-    }
+    if was.is_flaky(name) and not @is_flaky(name) { @clean_streak(name) >= policy.clean_runs }
   }
 
   // Any failure outside quarantine fails the build.
@@ -144,39 +164,35 @@ pub fn History.record(edit self, revision: Str, reports: [Report], policy: Polic
   }
 
   // An outage counts neither for nor against any test, and never passes the build.
-  claim if is_outage(
-    combine(reports.filter(report => not (old @report_ids).has(report.id))),
-    policy,
-  ) {
+  claim if is_outage(was.new_results(reports), policy) {
     identical(@tests, old @tests) and result.verdict.exit_code != 0
   }
 
-  @cap = policy.cap
-  fresh = reports.filter(report => not @report_ids.has(report.id))
-  @report_ids.extend(reports.map(report => report.id))
-
   // A repeated report has no say in this, or it could hide an outage in the new ones.
-  fresh_results = combine(fresh)
-  is_new_outage = is_outage(fresh_results, policy)
+  fresh = @new_results(reports)
+  is_new_outage = is_outage(fresh, policy)
+  repeated_reports = reports.count(report => @has_read(report))
+  is_repeat = repeated_reports == reports.size
 
+  @cap = policy.cap
+  results = combine(reports)
   var released = List<TestName>()
-  if not fresh.is_empty() {
+  if not is_repeat {
+    @report_ids.extend(reports.map(report => report.id))
     @runs += 1
     if is_new_outage {
       @outages += 1
+      if not is_outage(results, policy) { @hidden_outages.add(run_id(reports)) }
     } else {
       @revisions.add(revision)
       number = @revisions.position(revision) else panic("the revision was just added")
-      released = learn(edit @tests, fresh_results, number, @runs, policy)
+      released = learn(edit @tests, fresh, number, @runs, policy)
     }
   }
 
-  results = combine(reports)
-  run = run_id(reports)
-  if is_new_outage and not is_outage(results, policy) { @hidden_outages.add(run) }
-  is_known_outage = if fresh.is_empty() { @hidden_outages.has(run) } else { is_new_outage }
+  is_known_outage = if is_repeat { @hidden_outages.has(run_id(reports)) } else { is_new_outage }
   verdict = if is_known_outage { Verdict.outage } else { judge(results, @quarantine(), policy) }
-  Recorded { verdict, results, repeated_reports: reports.size - fresh.size, released }
+  Recorded { verdict, results, repeated_reports, released }
 }
 
 // A test that no longer runs can't earn its way back, and would hold its place for good. Returns
@@ -196,25 +212,45 @@ fn learn(
   run: Size,
   policy: Policy,
 ) -> List<TestName> {
-  // Only a pass adds to a test's streak, or to the revisions that it has passed on.
-  claim every name, record in tests {
-    passes_in(results, name) or record.clean_streak <= ((old tests).get(name)?.clean_streak else 0)
+  // Each test's record takes in its own outcome, once.
+  claim every name: TestName {
+    record_in(tests, name)
+      .follows(record_in(old tests, name), outcome_in(results, name), revision, run, policy)
   }
 
-  claim every name, record in tests {
-    every other: Revision {
-      if record.passed_on.has(other) and not passes_in(results, name) {
-        (old tests).get(name) is some(before) and before.passed_on.has(other)
-      }
-    }
+  claim every name: TestName {
+    result.has(name)
+      == (record_in(old tests, name).is_flaky() and not record_in(tests, name).is_flaky())
   }
+
+  claim result.all_distinct(name => name)
 
   var released = List<TestName>()
   for name, outcome in results {
+    invariant every other: TestName {
+      if _rest.has(other) or not results.has(other) {
+        identical(record_in(tests, other), record_in(old tests, other))
+      } else {
+        record_in(tests, other)
+          .follows(record_in(old tests, other), results[other], revision, run, policy)
+      }
+    }
+
+    invariant every other: TestName {
+      released.has(other)
+        == (record_in(old tests, other).is_flaky() and not record_in(tests, other).is_flaky())
+    }
+
+    invariant released.all_distinct(other => other)
+
     if outcome == :skipped { continue }
     edit record = tests.get_or_insert(name, TrackRecord())
     if record.observe(outcome, revision, run, policy) { released.push(name) }
   }
 
   released.sorted()
+}
+
+spec fn record_in(tests: Map<TestName, TrackRecord>, name: TestName) -> TrackRecord {
+  tests.get(name) else TrackRecord()
 }

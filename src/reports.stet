@@ -41,6 +41,10 @@ fn Outcome.combined_with(self, other: Outcome) -> Outcome {
   if self == :skipped { other } else if other == :skipped or other == self { self } else { :mixed }
 }
 
+pub spec fn outcome_in(results: Results, name: TestName) -> Outcome {
+  results.get(name) else :skipped
+}
+
 pub spec fn passes_in(results: Results, name: TestName) -> Bool {
   results.get(name) is some(:passed | :mixed)
 }

@@ -46,6 +46,45 @@ pub spec fn TrackRecord.has_exact_evidence(self) -> Bool {
     and every revision: Revision { @flaked_on.has(revision) == @has_both_on(revision) }
 }
 
+// Whether this is what one run makes of the record `before`.
+pub spec fn TrackRecord.follows(
+  self,
+  before: TrackRecord,
+  outcome: Outcome,
+  revision: Revision,
+  run: Size,
+  policy: Policy,
+) -> Bool {
+  if outcome == :skipped { return identical(self, before) }
+
+  is_new_evidence = (outcome.has_pass or before.passed_on.has(revision))
+    and (outcome.has_failure or before.failed_on.has(revision))
+    and not before.flaked_on.has(revision)
+  streak = if outcome.has_failure or is_new_evidence { 0 } else { before.clean_streak + 1 }
+  is_released = before.is_flaky() and streak >= policy.clean_runs
+  is_found = not before.is_flaky() and is_new_evidence and @flaked_on.size >= policy.evidence
+
+  has_passes = every other: Revision {
+    @passed_on.has(other)
+      == (before.passed_on.has(other) or (other == revision and outcome.has_pass))
+  }
+
+  has_failures = every other: Revision {
+    @failed_on.has(other)
+      == (not is_released
+        and (before.failed_on.has(other) or (other == revision and outcome.has_failure)))
+  }
+
+  has_evidence = if is_released {
+    @flaked_on.is_empty() and @flaky_since is none
+  } else {
+    @flaked_on == (if is_new_evidence { before.flaked_on + [revision] } else { before.flaked_on })
+      and (if is_found { @flaky_since == run } else { @flaky_since == before.flaky_since })
+  }
+
+  has_passes and has_failures and has_evidence and @clean_streak == streak
+}
+
 // Takes in the test's outcome in one run. Returns true if that earned the test its way back.
 pub fn TrackRecord.observe(
   edit self,
@@ -54,6 +93,8 @@ pub fn TrackRecord.observe(
   run: Size,
   policy: Policy,
 ) -> Bool {
+  claim @follows(old self, outcome, revision, run, policy)
+
   // A pass is on record only if it happened, and so is a failure.
   claim every other: Revision {
     @passed_on.has(other)
@@ -66,33 +107,10 @@ pub fn TrackRecord.observe(
     }
   }
 
-  claim every other: Revision {
-    if (old @failed_on).has(other) or (other == revision and outcome.has_failure) {
-      result or @failed_on.has(other)
-    }
-  }
-
-  // A revision becomes evidence as soon as it has both outcomes, and stays so until a release.
-  claim if not result {
-    @flaked_on
-      == if outcome != :skipped and @has_both_on(revision) and not (old @flaked_on).has(revision) {
-        old @flaked_on + [revision]
-      } else {
-        old @flaked_on
-      }
-  }
-
-  claim if result {
-    @flaked_on.is_empty() and every other: Revision { not @failed_on.has(other) }
-  }
-
-  // A test becomes flaky exactly when new evidence leaves it with enough. It then keeps its place
-  // in the queue.
+  // A test becomes flaky exactly when new evidence leaves it with enough.
   claim if not (old self).is_flaky() {
     @is_flaky() == (@flaked_on.size > old @flaked_on.size and @flaked_on.size >= policy.evidence)
   }
-
-  claim if @flaky_since is some(since) { since == (old @flaky_since else run) }
 
   // Only a pass adds to a clean streak, and any failure ends it.
   claim if outcome == :skipped { identical(self, old self) }
@@ -100,10 +118,6 @@ pub fn TrackRecord.observe(
   claim @clean_streak <= old @clean_streak + 1
   claim if outcome == :passed and not (old @failed_on).has(revision) {
     @clean_streak == old @clean_streak + 1
-  }
-
-  claim if outcome == :passed {
-    @clean_streak == if @flaked_on.size > old @flaked_on.size { 0 } else { old @clean_streak + 1 }
   }
 
   // A test stops being flaky exactly when a pass completes its streak.

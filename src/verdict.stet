@@ -11,6 +11,10 @@ pub table Verdict | exit_code: u8 {
 // A test that passed on a retry counts as a failure here. Otherwise an outage that ended before the
 // retries would be evidence against every test.
 pub fn is_outage(results: Results, policy: Policy) -> Bool {
+  claim if result {
+    any name, _ in results { fails_in(results, name) }
+  }
+
   failures = results.count((_, outcome) => outcome.has_failure)
   ran = results.count((_, outcome) => outcome != :skipped)
   failures >= policy.outage_failures and failures * 100 >= ran * policy.outage_percent
