@@ -2,7 +2,7 @@
 import bytes { Bytes }
 import ./policy { Policy }
 import ./reports {
-  Report, Results, RunId, TestName, combine, fails_in, outcome_in, passes_in, run_id,
+  Report, Results, RunId, TestName, combine, fails_in, fails_only, outcome_in, passes_in, run_id,
 }
 import ./revisions { Revision }
 import ./track_record { TrackRecord }
@@ -47,6 +47,10 @@ pub spec fn History.clean_streak(self, name: TestName) -> Int {
 pub spec fn History.is_flaky(self, name: TestName) -> Bool {
   @tests.get(name) is some(record) and record.flaky_since is not none
 }
+
+pub spec fn History.record_of(self, name: TestName) -> TrackRecord { record_in(@tests, name) }
+
+pub spec fn History.evidence(self, name: TestName) -> Int { @record_of(name).flaked_on.size }
 
 // Whether both tests are flaky, and an earlier run showed the first one to be.
 pub spec fn History.was_found_before(self, first: TestName, second: TestName) -> Bool {
@@ -128,26 +132,68 @@ pub fn History.has_read(self, report: Report) -> Bool { @report_ids.has(report.i
 
 pub fn History.record(edit self, revision: Str, reports: [Report], policy: Policy) -> Recorded {
   spec was = old self
+  spec news = was.new_results(reports)
+  spec has_no_news = reports.all(report => was.has_read(report))
+
   claim @cap == policy.cap
+
+  // Each test takes in what the new reports say of it, and nothing that a repeated one does.
+  claim if not is_outage(news, policy) and not has_no_news {
+    @revisions.position(revision) is some(number) and every name: TestName {
+      @record_of(name).follows(was.record_of(name), outcome_in(news, name), number, @runs, policy)
+    }
+  }
+
+  claim if not has_no_news {
+    @runs == was.runs + 1 and @outages == was.outages + Int(is_outage(news, policy))
+  }
+
+  // A revision keeps its number.
+  claim every known in was.revisions { @revisions.position(known) == was.revisions.position(known) }
 
   // Reading a report twice changes no count.
   claim every id: u64 {
     @report_ids.has(id) == (was.report_ids.has(id) or any report in reports { report.id == id })
   }
 
-  claim if reports.all(report => was.report_ids.has(report.id)) {
-    identical(self, History { ..old self, cap: policy.cap })
+  claim if has_no_news { identical(self, History { ..old self, cap: policy.cap }) }
+
+  // Nor does it beside new reports: a test that they skip or leave out stays as it was.
+  claim every name: TestName {
+    if outcome_in(news, name) == :skipped { identical(@record_of(name), was.record_of(name)) }
   }
 
   // A test that didn't pass in a new report gains no pass, and adds nothing to its streak.
   claim every name: TestName {
     if (@has_passed(name) and not was.has_passed(name))
         or @clean_streak(name) > was.clean_streak(name) {
-      any report in reports {
-        not was.report_ids.has(report.id) and passes_in(report.results, name)
-      }
+      any report in reports { not was.has_read(report) and passes_in(report.results, name) }
     }
   }
+
+  // A run adds at most 1 to a streak or to the evidence, and a failure ends the streak.
+  claim every name: TestName {
+    @clean_streak(name) <= was.clean_streak(name) + 1 and @evidence(name) <= was.evidence(name) + 1
+  }
+
+  claim every name: TestName {
+    if fails_in(news, name) and not is_outage(news, policy) { @clean_streak(name) == 0 }
+  }
+
+  // A test becomes flaky exactly when new evidence leaves it with enough.
+  claim every name: TestName {
+    if not was.is_flaky(name) {
+      @is_flaky(name)
+        == (@evidence(name) > was.evidence(name) and @evidence(name) >= policy.evidence)
+    }
+  }
+
+  // The tests that are named as released are just those that were, each once.
+  claim every name: TestName {
+    result.released.has(name) == (was.is_flaky(name) and not @is_flaky(name))
+  }
+
+  claim result.released.all_distinct(name => name)
 
   // No flaky test is let go before it has had enough clean runs.
   claim every name: TestName {
@@ -163,8 +209,22 @@ pub fn History.record(edit self, revision: Str, reports: [Report], policy: Polic
     }
   }
 
+  // A run with no outage and no such failure passes.
+  spec has_outage = is_outage(news, policy)
+    or is_outage(combine(reports), policy)
+    or (has_no_news and was.hidden_outages.has(run_id(reports)))
+  claim if not has_outage and fails_only(reports, @quarantine()) { result.verdict.exit_code == 0 }
+  claim (result.verdict == :outage) == has_outage
+  claim every run: RunId {
+    @hidden_outages.has(run)
+      == (was.hidden_outages.has(run)
+        or (run == run_id(reports)
+          and is_outage(news, policy)
+          and not is_outage(combine(reports), policy)))
+  }
+
   // An outage counts neither for nor against any test, and never passes the build.
-  claim if is_outage(was.new_results(reports), policy) {
+  claim if is_outage(news, policy) {
     identical(@tests, old @tests) and result.verdict.exit_code != 0
   }
 

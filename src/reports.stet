@@ -53,6 +53,15 @@ pub spec fn fails_in(results: Results, name: TestName) -> Bool {
   results.get(name) is some(:failed | :mixed)
 }
 
+// Whether the reports have no failure but those of these tests.
+pub spec fn fails_only(reports: [Report], names: [TestName]) -> Bool {
+  every report in reports {
+    every name: TestName {
+      if fails_in(report.results, name) { names.has(name) }
+    }
+  }
+}
+
 // Returns each test's outcome over all of the reports.
 pub fn combine(reports: [Report]) -> Results {
   // No pass or failure is lost, and none is made up.
