@@ -1,4 +1,6 @@
 // All that has been learned from the runs so far.
+part history_repeats
+
 import bytes { Bytes }
 import ./policy { Policy }
 import ./reports {
@@ -19,6 +21,9 @@ pub type History {
   // such a run is repeated, nothing else says which of its reports were new.
   hidden_outages: Set<RunId> = Set(),
 }
+  claim every run in @hidden_outages {
+    every id in run { @report_ids.has(id) }
+  }
 
 pub History is Bytes { is_saved = true }
 

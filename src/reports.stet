@@ -29,6 +29,12 @@ pub fn report_id(revision: Str, contents: [u8]) -> u64 {
 pub type RunId = List<u64>
 
 pub fn run_id(reports: [Report]) -> RunId {
+  claim every id: u64 {
+    result.has(id) == any report in reports { report.id == id }
+  }
+
+  claim every at in 1..result.size { result[at - 1] < result[at] }
+
   var ids = reports.map(report => report.id).sorted()
   ids.dedup()
   ids
