@@ -24,6 +24,9 @@ pub type History {
   claim every run in @hidden_outages {
     every id in run { @report_ids.has(id) }
   }
+  claim every method {
+    if (old self).has_exact_evidence() { @has_exact_evidence() }
+  }
 
 pub History is Bytes { is_saved = true }
 
@@ -37,6 +40,7 @@ pub data Recorded {
 
 pub fn History.new() -> History {
   claim result.tests.is_empty()
+  claim result.has_exact_evidence() and every policy: Policy { result.agrees_with(policy) }
 
   History { tests: Map(), revisions: Set(), report_ids: Set(), runs: 0, outages: 0, cap: 0 }
 }
@@ -56,6 +60,15 @@ pub spec fn History.is_flaky(self, name: TestName) -> Bool {
 pub spec fn History.record_of(self, name: TestName) -> TrackRecord { record_in(@tests, name) }
 
 pub spec fn History.evidence(self, name: TestName) -> Int { @record_of(name).flaked_on.size }
+
+pub spec fn History.has_exact_evidence(self) -> Bool {
+  every name: TestName { @record_of(name).has_exact_evidence() }
+}
+
+// Whether the flaky tests are just those with enough evidence. A new `--evidence` can undo that.
+pub spec fn History.agrees_with(self, policy: Policy) -> Bool {
+  every name: TestName { @is_flaky(name) == (@evidence(name) >= policy.evidence) }
+}
 
 // Whether both tests are flaky, and an earlier run showed the first one to be.
 pub spec fn History.was_found_before(self, first: TestName, second: TestName) -> Bool {
@@ -193,6 +206,8 @@ pub fn History.record(edit self, revision: Str, reports: [Report], policy: Polic
     }
   }
 
+  claim if was.agrees_with(policy) { @agrees_with(policy) }
+
   // The tests that are named as released are just those that were, each once.
   claim every name: TestName {
     result.released.has(name) == (was.is_flaky(name) and not @is_flaky(name))
@@ -263,7 +278,16 @@ pub fn History.record(edit self, revision: Str, reports: [Report], policy: Polic
 // A test that no longer runs can't earn its way back, and would hold its place for good. Returns
 // false if there's no such test.
 pub fn History.forget(edit self, name: Str) -> Bool {
+  claim result == (old @tests).has(name)
   claim not @tests.has(name)
+  claim every other: TestName {
+    other == name or identical(@tests.get(other), (old @tests).get(other))
+  }
+
+  claim every policy: Policy {
+    if (old self).agrees_with(policy) { @agrees_with(policy) }
+  }
+
   claim identical(self, History { ..old self, tests: @tests })
 
   @tests.swap_remove(name) is not none

@@ -20,7 +20,10 @@ pub type TrackRecord {
 pub TrackRecord is Bytes
 
 pub fn TrackRecord.new() -> TrackRecord {
-  claim result.has_exact_evidence()
+  claim result.has_exact_evidence() and result.clean_streak == 0
+  claim every revision: Revision {
+    not result.passed_on.has(revision) and not result.failed_on.has(revision)
+  }
 
   TrackRecord {
     passed_on: RevisionSet(),
