@@ -12,6 +12,11 @@ pub table UnreadableHistory | message: Str {
 const signature = "flaky history\n"
 
 pub fn encode(history: History) -> List<u8> {
+  claim decode(result) == history
+
+  // That ignores the order of a Set, which the revisions' numbers depend on.
+  claim decode(result).revisions.keys() == history.revisions.keys()
+
   body = bytes.encode(history)
   concat([signature, crc.crc32(0, body).be_bytes(), body])
 }

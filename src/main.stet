@@ -63,6 +63,13 @@ fn read_report(file: cli.File, revision: Str) -> Report {
 }
 
 fn record(history_path: Path, files: [cli.File], options: RecordOptions) -> u8 {
+  // The exit code is the verdict's, and is only given once the run has been saved and printed.
+  claim if succeeds {
+    last History.record returned recorded and result == recorded.verdict.exit_code
+  }
+
+  claim if succeeds { io.update returned _ and io.write_stdout returned _ }
+
   revision = options.revision.trim()
   run = files.map(file => read_report(file, revision))
 
@@ -109,6 +116,10 @@ fn run_command_line(options: Options) -> u8 {
 }
 
 fn main() -> u8 {
+  // An error never passes the build.
+  claim every record(_, _, _) returned exit_code { result == exit_code }
+  claim if record failed { result == 2 }
+
   options = cli.read<Options>("flaky") catch e { return cli.report(e) }
   run_command_line(options) catch e {
     message = match e {
