@@ -237,3 +237,36 @@ test "a long series of runs matches the model" (seed: u64) with scenarios {
     }
   })
 }
+
+// With the model's options, FFF is an outage alone, but not beside a report that runs t3 and t4.
+const shards = ["FFF", "SSSPP", "PPP", "MMMPP", "SFSPF"]
+
+test "commands that mix new and repeated reports match the model, and repeat their verdicts" (
+  seed: u64,
+) with scenarios {
+  with_tool(() => {
+    for letters in shards { write_file(letters, junit_of(letters)) }
+    var rng = random.new(seed), model = Model()
+    for step in 0..18 {
+      revision = step / 3
+      reports: List<Text> =
+        List.filled_by(1 + rng.below(3), _ => "{shards[rng.below(shards.size)]}")
+      command = "record {model_options} -r {revision}"
+      first = run_command("{command} {reports.join(" ")}")
+      expect first.exit_code == model.record(revision, reports).0
+
+      saved = read_file_bytes(".flaky-history")
+      again = run_command("{command} {reports.reversed().join(" ")}")
+      expect again.exit_code == first.exit_code
+        and again.stdout.lines()[0] == first.stdout.lines()[0]
+      expect read_file_bytes(".flaky-history") == saved
+
+      if rng.below(6) == 0 {
+        at = rng.below(5)
+        expect run_command("forget t{at}").exit_code == model.forget(at)
+      }
+
+      expect run_command("status").stdout == model.status()
+    }
+  })
+}

@@ -4,13 +4,13 @@
 
 pub const model_options = "--cap 2 --evidence 2 --clean-runs 3 --outage-percent 75"
 
-const all_tests = [0, 1, 2, 3]
+const all_tests = [0, 1, 2, 3, 4]
 
 data Entry { run: Int, revision: Int, passed: Bool, failed: Bool }
 
 pub type Model {
   seen: List<(Int, Text)> = [],
-  logs: List<List<Entry>> = [[], [], [], []],
+  logs: List<List<Entry>> = [[], [], [], [], []],
   runs: Int = 0,
   outages: List<(Int, Set<Text>)> = [],  // each one's revision, and all the reports that it gave
 }
@@ -28,12 +28,15 @@ fn streak(log: [Entry]) -> Int {
   if last.failed or evidence(log) > evidence(before) { 0 } else { streak(before) + 1 }
 }
 
+// A test that a report leaves out is as good as skipped.
+fn letter(report: Str, at: Int) -> u8 { report.get(at) else 'S' }
+
 fn failures(reports: [Text]) -> List<Int> {
-  all_tests.filter(at => reports.any(report => report[at] is 'F' | 'M'))
+  all_tests.filter(at => reports.any(report => letter(report, at) is 'F' | 'M'))
 }
 
 fn is_outage(reports: [Text]) -> Bool {
-  ran = all_tests.count(at => reports.any(report => report[at] != 'S'))
+  ran = all_tests.count(at => reports.any(report => letter(report, at) != 'S'))
   failures(reports).size >= 3 and failures(reports).size * 4 >= ran * 3
 }
 
@@ -61,8 +64,8 @@ pub fn Model.record(edit self, revision: Int, reports: [Text]) -> (Int, List<Tex
     entry = Entry {
       run: @runs,
       revision,
-      passed: fresh.any(report => report[at] is 'P' | 'M'),
-      failed: fresh.any(report => report[at] is 'F' | 'M'),
+      passed: fresh.any(report => letter(report, at) is 'P' | 'M'),
+      failed: fresh.any(report => letter(report, at) is 'F' | 'M'),
     }
 
     edit log = @logs[at]
@@ -76,6 +79,13 @@ pub fn Model.record(edit self, revision: Int, reports: [Text]) -> (Int, List<Tex
   if is_outage(reports) { return (3, released) }
   flaky = @flaky()
   (if failures(reports).all(at => flaky.first_items(2).has(at)) { 0 } else { 1 }, released)
+}
+
+// Returns the exit code.
+pub fn Model.forget(edit self, at: Int) -> Int {
+  if @logs[at].is_empty() { return 2 }
+  @logs[at] = []
+  0
 }
 
 // Returns what the status command should print.
