@@ -110,6 +110,11 @@ table severity(outcome: Outcome) -> Int {
 }
 
 fn worse(a: Outcome, b: Outcome) -> Outcome {
+  // No failure is hidden, and a plain failure never gains a pass.
+  claim result.has_failure == (a.has_failure or b.has_failure)
+  claim (result == :failed) == (a == :failed or b == :failed)
+  claim (result == :passed) == (a == :passed and b == :passed)
+
   if severity(a) >= severity(b) { a } else { b }
 }
 

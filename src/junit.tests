@@ -31,8 +31,8 @@ test "each way to state an outcome" {
   expect outcome_with(each("", "<system-out>failure</system-out>")) == :passed
   expect outcome_with(each("<failure/>", "<error/>", "<rerunFailure/>", "<rerunError/>")) == :failed
   expect outcome_with(each("<flakyFailure/>", "<flakyError/>")) == :mixed
-  expect outcome_with("", "status='notrun'") == :skipped
-  expect outcome_with("", "status='FAILED'") == :failed
+  expect outcome_with("", "status='{each("notrun", "disabled", "skipped")}'") == :skipped
+  expect outcome_with("", "status='{each("FAILED", "fail", "error")}'") == :failed
 }
 
 test "a failure outweighs whatever else is said of a test" {
@@ -45,6 +45,45 @@ test "two tests with one name don't make a flaky one" {
   expect listing(
     "<testsuite><testcase name='t'><failure/></testcase><testcase name='t'/></testsuite>"
   ) == ["t: failed"]
+}
+
+table Statement | child: Str {
+  pass          | ""
+  skip          | "<skipped/>"
+  retry         | "<flakyFailure/>"
+  failure       | "<failure/>"
+}
+
+test "the worst that's said of a test stands, in one listing or in several" {
+  said = [each(Statement.all), each(Statement.all), each(Statement.all)]
+  expected: Outcome = if said.has(:failure) {
+    :failed
+  } else if said.has(:retry) {
+    :mixed
+  } else if said.has(:skip) {
+    :skipped
+  } else {
+    :passed
+  }
+
+  expect outcome_with(said.map(statement => statement.child).join("")) == expected
+  cases = said.map(statement => "<testcase name='t'>{statement.child}</testcase>")
+  expect listing("<testsuite>{cases.join("")}</testsuite>") == ["t: {expected.name}"]
+}
+
+test "a suite fails by itself exactly when it counts more failures than it lists" {
+  said = [each(Statement.all), each(Statement.all)]
+  (root, failures, errors) = (each("testsuite", "testsuites"), each(0..3), each(0..2))
+  cases = said.map(statement => "<testcase name='t'>{statement.child}</testcase>")
+  results = parse("<{root} failures='{failures}' errors='{errors}'>{cases.join("")}</{root}>")
+
+  listed = said.count(statement => statement is :retry | :failure)
+  expect (results.get(stray_failure) == :failed) == (failures + errors > listed)
+}
+
+test "a test that's only quoted isn't a pass" {
+  (start, end) = each(("<!--", "-->"), ("<![CDATA[", "]]>"), ("<?note", "?>"))
+  expect listing("<testsuite>{start} > <testcase name='t'/> {end}</testsuite>") == []
 }
 
 test "a failure outside any test is kept" {
