@@ -86,8 +86,18 @@ test "a full quarantine excuses no more tests" with scenarios {
 
 test "an outage has its own verdict and thresholds" with scenarios {
   with_tool(() => {
-    outage = run_command("record -r a FFF")
-    expect outage.exit_code == 3 and outage.stdout.starts_with("OUTAGE: 0 passed, 3 failed")
+    expect run_command("record -r a FFF") == printed(3, """
+      OUTAGE: 0 passed, 3 failed, 0 skipped
+      Nearly everything failed. An outage counts neither for nor against any test.
+
+      Failed outside quarantine:
+        t0
+        t1
+        t2
+
+      Quarantine is empty.
+      """)
+
     expect run_command("record -r b --outage-failures 4 FFF").exit_code == 1
     expect run_command("record -r c --outage-failures 1 --outage-percent 50 PF").exit_code == 3
   })
@@ -119,6 +129,21 @@ test "an outage beside a repeated report is still one when it's repeated" with s
     expect run_command("record -r b SSSPPP").exit_code == 0
     expect read_file_bytes(".flaky-history") == before
     expect run_command("record -r b SSSPPP PP").exit_code == 0
+  })
+}
+
+test "a revision is its whole text, without the spaces around it" with scenarios {
+  with_tool(() => {
+    expect run_command("record --evidence 1 -r 0a1b2c3d4 PP").exit_code == 0
+    expect run_command("record --evidence 1 -r 0a1b2c3 PF").exit_code == 1
+    expect run_command("record --evidence 1 -r ' 0a1b2c3d4 ' PF").exit_code == 0
+  })
+}
+
+test "an empty report is accepted beside one that has tests" with scenarios {
+  with_tool(() => {
+    expect run_command("record -r a none PP").exit_code == 0
+    expect run_command("record -r b none PF").exit_code == 1
   })
 }
 

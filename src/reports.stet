@@ -121,3 +121,15 @@ test "a test's outcomes in several reports are combined" {
       ("e", :skipped),
     ])
 }
+
+test "every byte of a report and of its revision goes into its id" {
+  (revision, contents) = ("a".repeat(64), "x".repeat(2000))
+  var ids = Set.of([report_id(revision, contents)])
+  for at in 0..revision.size {
+    expect ids.add(report_id("{revision[..at]}b{revision[at + 1..]}", contents))
+  }
+
+  for at in 0..contents.size {
+    expect ids.add(report_id(revision, "{contents[..at]}y{contents[at + 1..]}"))
+  }
+}
