@@ -6,6 +6,8 @@
   a new revision counts again, and two runs of one revision with identical files count once.
 - **Does the run that puts a test in quarantine still fail on it?** Taken as no. The verdict goes by
   the quarantine list that's printed with it, so repeating the command repeats the verdict.
+- **Can a revision be evidence again after a release?** Taken as yes. A release clears a test's
+  failures but not its passes, so a new failure on an old revision is new evidence.
 - **Is a name that's listed twice in one file a retry?** Taken as no, and the worst outcome stands.
   They may be two tests with one name, of which one has only ever failed.
 
@@ -17,10 +19,16 @@
 5. The quarantine never holds more tests than the cap.
 6. An outage counts neither for nor against any test, and never passes the build.
 7. A flaky test earns its way back after enough clean runs in a row, and no sooner.
+8. Only flaky tests are quarantined, and none waits while a place is free.
+9. A test becomes flaky when new evidence brings it to `--evidence`, and no sooner. A revision is
+   evidence only once between releases.
+10. A run adds at most 1 to a streak, and a new failure outside an outage ends it.
+11. A run with no outage and no failure outside quarantine passes.
+12. Repeating a command, with no other in between, repeats its verdict.
 
 ## Other rules
-- The files of one command are one run, and add at most 1 to a streak. A pass in one file and a
-  failure in another are evidence, so give each platform of a build matrix its own history.
+- The files of one command are one run. A pass in one file and a failure in another are evidence, so
+  give each platform of a build matrix its own history.
 - Only a run's new reports are learned from, and only they decide whether to ignore it as an outage.
   The verdict also covers the repeated ones, by today's quarantine.
 - If a command's new reports are an outage, but not all of its reports together, that same set of

@@ -59,20 +59,53 @@ under a second.
 
 ## What's proved
 
-These are proved of the code that takes reports, once they're parsed, and updates the history.
+These are proved of the code that takes reports, once they're parsed and have ids, and updates the
+history. They cover the calls that finish.
 
-- A test is called flaky only if a report said that it passed. Each piece of evidence is a revision
-  with both a pass and a failure on the test's record.
+**Evidence**
+- A test is called flaky only if a report said that it passed.
+- A test's evidence is exactly the revisions on which it has passed, and has failed since its last
+  release, each counted once. A new history starts that way, and `record` and `forget` keep it so.
+- A test becomes flaky exactly when new evidence leaves it with at least `--evidence`. If that
+  option never changes, the flaky tests are always just those with that much.
+
+**Repeats**
 - Recording reports that have all been read before changes no count. Beside new reports, a repeated
-  one adds to no streak. That it adds no evidence there either is only tested.
-- A test that didn't pass, such as a skipped one, adds nothing to its clean streak.
-- Any failure outside quarantine gives a verdict whose exit code isn't 0.
-- The quarantine list is never longer than the cap.
-- New reports that are taken for an outage change no test's record, and don't pass the build.
-  Telling which runs are outages is only tested.
-- No run releases a test before its streak is long enough.
+  one has no effect on any test's passes, failures, evidence or streak.
+- Recording the same reports twice in a row, with the same options, gives the same verdict. The
+  second time releases nothing and leaves the history as it was.
 
-The rest is only tested: reading XML, telling that two reports are the same, when a test becomes
-flaky, the order of the queue, what's printed, and exiting with the verdict's code. So is saving
-the history through crashes, power cuts and runs at the same time. Long series of runs are compared
-with a plain model. The history's checksum is checked each time that it's read.
+**Streaks and release**
+- A run adds at most 1 to a streak, and nothing for a test that didn't pass, such as a skipped one.
+- Outside an outage, a new failure or new evidence ends the streak, and any other new pass adds 1.
+- A flaky test is released exactly when a pass leaves its streak at `--clean-runs` or more. The list
+  of released tests names just those, each once.
+
+**Quarantine**
+- It holds only flaky tests, each once, and never more than the cap.
+- No flaky test waits while a place is free, or while a test that a later run found has one.
+
+**The verdict**
+- Any failure outside quarantine fails the build. A run with no such failure and no outage passes.
+- A run is an outage exactly when its new reports meet both thresholds, or all of its reports
+  together do, or it repeats a run that was an outage by its new reports alone.
+- An outage never passes the build, and new reports that are one change no test's record.
+- `record` exits with the verdict's code once it has saved and printed without an error, and with 2
+  if it meets one.
+
+It's also proved that `forget` leaves every other test's record alone, and that an encoded history
+decodes to the same history.
+
+## What's only tested
+
+- Reading the command line, and passing its command, options and files to the code above.
+- Reading XML. Of that, it's only proved that the worse of two outcomes hides no failure.
+- Telling that two reports are the same, which goes by a hash.
+- What's printed, and that the tests found by one run queue by name.
+- Saving the right history, through crashes, power cuts and runs at the same time, and reading one
+  that the first release saved.
+
+Long series of commands are compared with a plain model.
+
+Each time that a history is read, its checksum is checked, and so is that each piece of evidence has
+a pass and a failure behind it. That no evidence is missing or doubled isn't checked there.
