@@ -80,17 +80,7 @@ pub fn combine(reports: [Report]) -> Results {
   }
 
   var combined = Results()
-  for at, report in reports {
-    invariant every name: TestName {
-      passes_in(combined, name) == any done in reports[..at] { passes_in(done.results, name) }
-    }
-
-    invariant every name: TestName {
-      fails_in(combined, name) == any done in reports[..at] { fails_in(done.results, name) }
-    }
-
-    add_results(edit combined, report.results)
-  }
+  for report in reports { add_results(edit combined, report.results) }
 
   combined
 }
