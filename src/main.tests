@@ -132,6 +132,19 @@ test "an outage beside a repeated report is still one when it's repeated" with s
   })
 }
 
+test "a test that only fails or is skipped stays out of quarantine" with scenarios {
+  with_tool(() => {
+    // GoogleTest 1.10 writes a skip this way, with no <skipped> inside it.
+    write_file("skip", "<testsuite><testcase name='t1' status='run' result='skipped'/></testsuite>")
+    for revision in ["a", "b"] {
+      expect run_command("record -r {revision} PF").exit_code == 1
+      expect run_command("record -r {revision} skip").exit_code == 0
+    }
+
+    expect run_command("record -r c PF").exit_code == 1
+  })
+}
+
 test "a revision is its whole text, without the spaces around it" with scenarios {
   with_tool(() => {
     expect run_command("record --evidence 1 -r 0a1b2c3d4 PP").exit_code == 0
