@@ -8,6 +8,8 @@ fn outcome_with(children: Str, attributes: Str = "") -> Outcome {
   results["t"]
 }
 
+fn escaped(value: Str) -> Text { value.chars.map(char => "&#{Int(char)};").join("") }
+
 const nested = """
   <?xml version="1.0" encoding="utf-8"?>
   <testsuites name="run 17">
@@ -33,6 +35,16 @@ test "each way to state an outcome" {
   expect outcome_with(each("<flakyFailure/>", "<flakyError/>")) == :mixed
   expect outcome_with("", "status='{each("notrun", "disabled", "skipped")}'") == :skipped
   expect outcome_with("", "status='{each("FAILED", "fail", "error")}'") == :failed
+}
+
+const pass_words = ["", "run", "completed", "pass", "passed", "success", "successful", "ok"]
+
+test "a test passes only if each attribute about its outcome says so" (other: Text) {
+  words = pass_words.map(word => "{word}") + ["skipped", "pending", "failure", other]
+  (status, result) = (words[each(0..words.size)], words[each(0..words.size)])
+  outcome = outcome_with("", "status='{escaped(status)}' result='{escaped(result)}'")
+  expect outcome.has_pass == [status, result].all(word => pass_words.has(word.lower_ascii()))
+  expect outcome.has_failure or not [status, result].has("failure")
 }
 
 test "a failure outweighs whatever else is said of a test" {
