@@ -10,6 +10,9 @@
   failures but not its passes, so a new failure on an old revision is new evidence.
 - **Is a name that's listed twice in one file a retry?** Taken as no, and the worst outcome stands.
   They may be two tests with one name, of which one has only ever failed.
+- **What does an unknown `status` or `result` mean?** Taken as a skip, so it's never a pass. If it
+  meant a failure, and the report has no other sign of that, the build passes. Refusing the report
+  would be safer, but would stop every build of a runner that has its own word for a pass.
 
 ## Rules that must always hold
 1. A test that has only ever failed is never called flaky.
@@ -44,7 +47,11 @@
   evidence, counts toward an outage, and fails the build outside quarantine.
 - A test is known by its suites, class and name, joined by ` > `. Control characters are written as
   `\u000a`. Reports are read as UTF-8, and other bytes become U+FFFD.
-- An `error` is a failure, and a failure outweighs a skip. A `status` attribute can state either.
+- An `error` is a failure, and a failure outweighs a skip. A test's `status` and `result`
+  attributes count too, in upper or lower case:
+  - `run`, `completed`, `pass`, `passed`, `success`, `successful` and `ok` allow a pass.
+  - `fail`, `failed`, `failure`, `error`, `errored` and `timeout` are failures.
+  - Any other word is a skip.
 - A suite with an error of its own, or that counts more failures than it lists, fails the build as
   "(failure outside any test)".
 - A run with no tests, or with any report that can't be read, is refused whole. One whose tests were

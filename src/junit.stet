@@ -77,7 +77,7 @@ fn scope_of(element: Element) -> Scope {
       declared_failures: declared_failures(element),
     }
     "testcase" => Scope {
-      ..scope_stating(outcome_of_status(element.attribute("status").lower_ascii())),
+      ..scope_stating(outcome_of_attributes(element)),
       kind: :test_case,
       names: [element.attribute("classname"), element.attribute("name")],
     }
@@ -89,10 +89,20 @@ fn scope_stating(outcome: Outcome) -> Scope {
   Scope { kind: :other, outcome, declared_failures: if outcome.has_failure { 1 } else { 0 } }
 }
 
-table outcome_of_status(status: Str) -> Outcome {
-  "fail" or "failed" or "error"       => :failed
-  "notrun" or "disabled" or "skipped" => :skipped
-  else                                => :passed
+fn outcome_of_attributes(test_case: Element) -> Outcome {
+  worse(
+    outcome_of_word(test_case.attribute("status").lower_ascii()),
+    outcome_of_word(test_case.attribute("result").lower_ascii()),
+  )
+}
+
+// Runners have many words for a test that didn't finish, such as "notrun" and "pending". So a word
+// that isn't known here counts neither for nor against the test.
+table outcome_of_word(word: Str) -> Outcome {
+  "" or "run" or "completed" => :passed
+  "pass" or "passed" or "success" or "successful" or "ok" => :passed
+  "fail" or "failed" or "failure" or "error" or "errored" or "timeout" => :failed
+  else                       => :skipped
 }
 
 table outcome_of_child(name: Str) -> Outcome {

@@ -33,8 +33,18 @@ test "each way to state an outcome" {
   expect outcome_with(each("", "<system-out>failure</system-out>")) == :passed
   expect outcome_with(each("<failure/>", "<error/>", "<rerunFailure/>", "<rerunError/>")) == :failed
   expect outcome_with(each("<flakyFailure/>", "<flakyError/>")) == :mixed
-  expect outcome_with("", "status='{each("notrun", "disabled", "skipped")}'") == :skipped
-  expect outcome_with("", "status='{each("FAILED", "fail", "error")}'") == :failed
+}
+
+test "each way for an attribute to state an outcome" {
+  attribute = each("status", "result")
+  for word in ["notrun", "disabled", "skipped", "suppressed", "pending"] {
+    expect outcome_with("", "{attribute}='{word}'") == :skipped
+    expect outcome_with("<failure/>", "{attribute}='{word}'") == :failed
+  }
+
+  for word in ["FAILED", "fail", "failure", "error", "errored", "timeout"] {
+    expect outcome_with("", "{attribute}='{word}'") == :failed
+  }
 }
 
 const pass_words = ["", "run", "completed", "pass", "passed", "success", "successful", "ok"]
