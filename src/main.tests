@@ -145,6 +145,20 @@ test "a test that only fails or is skipped stays out of quarantine" with scenari
   })
 }
 
+test "a test whose name isn't UTF-8 doesn't share another's quarantine" with scenarios {
+  with_tool(() => {
+    // These are two Russian words, in Windows-1251.
+    login: List<u8> = [0xe2, 0xf5, 0xee, 0xe4]
+    price: List<u8> = [0xf6, 0xe5, 0xed, 0xe0]
+    (start, end) = ("<testsuite><testcase name='", "</testcase></testsuite>")
+    write_file("login", concat([start, login, "'><flakyFailure/>", end]))
+    write_file("price", concat([start, price, "'><failure/>", end]))
+
+    expect run_command("record -r a --evidence 1 login").exit_code == 0
+    expect run_command("record -r b --evidence 1 price").exit_code == 1
+  })
+}
+
 test "a revision is its whole text, without the spaces around it" with scenarios {
   with_tool(() => {
     expect run_command("record --evidence 1 -r 0a1b2c3d4 PP").exit_code == 0
