@@ -46,7 +46,7 @@
 - A test that passed on a retry (`flakyFailure`, `flakyError`) both failed and passed. That's
   evidence, counts toward an outage, and fails the build outside quarantine.
 - A test is known by its suites, class and name, joined by ` > `. Control characters are written as
-  `\u000a`. Reports are read as UTF-8, and other bytes become U+FFFD.
+  `\u000a`. Reports are read as UTF-8, and any other byte, such as E9, is written as `\u10fee9`.
 - An `error` is a failure, and a failure outweighs a skip. A test's `status` and `result`
   attributes count too, in upper or lower case:
   - `run`, `completed`, `pass`, `passed`, `success`, `successful` and `ok` allow a pass.

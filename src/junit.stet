@@ -1,6 +1,7 @@
 // Reads JUnit XML. Where a report is unclear about a test, the reading is the one that can't hide a
 // failure or make up a pass.
 import scan
+import system
 import ./reports { Outcome, Results, TestName }
 import ./xml_tags { Element }
 
@@ -26,8 +27,9 @@ type Reader { scopes: List<Scope> = [], results: Results = Results(), has_root: 
 pub fn parse(contents: [u8]) -> Results {
   var reader = Reader {}
 
-  // What a test printed is often in the report, and needn't be UTF-8.
-  xml_tags.each_tag(contents.utf8_lossy(), tag => match tag {
+  // A report needn't be UTF-8. This gives each other byte a character of its own, so that different
+  // names stay different.
+  xml_tags.each_tag(system.decode_file_name(contents), tag => match tag {
     :open(element) => reader.open(element)
     :close => reader.close()
   }) catch scan.ParseError(e) {
@@ -138,8 +140,8 @@ fn read_count(suite: Element, attribute: Str) -> u64 {
   text.to_u64() else fail InvalidReport { reason: "a suite's count of {attribute} isn't a number" }
 }
 
-// A class that's named after its suite appears once. Control characters are spelled out, so that a
-// name is safe to print, and can be typed.
+// A class that's named after its suite appears once. Control characters and bytes that aren't UTF-8
+// are spelled out, so that a name is safe to print, and can be typed.
 fn full_name(parts: [Text]) -> TestName {
   var names = parts[..parts.size - 1].filter(part => not part.is_empty())
   names.dedup()

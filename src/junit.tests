@@ -122,6 +122,12 @@ test "control characters in a name are spelled out" {
     == [`a\u000a\u001b\u202e: passed`]
 }
 
+test "each byte that isn't UTF-8 is spelled out in a name" {
+  byte: List<u8> = [u8(each(0x80..0x100))]
+  expect listing(concat(["<testsuite><testcase name='é", byte, "'/></testsuite>"]))
+    == ["é\\u10fe{byte[0].hex(2)}: passed"]
+}
+
 test "a test's output needn't be UTF-8" {
   garbage: List<u8> = [0xff, 0]
   expect listing(concat(["<testsuite><testcase name='t'>", garbage, "</testcase></testsuite>"]))
