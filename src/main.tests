@@ -159,6 +159,29 @@ test "a test whose name isn't UTF-8 doesn't share another's quarantine" with sce
   })
 }
 
+test "an outage says so when its new reports were counted" with scenarios {
+  with_tool(() => {
+    write_file("SSSM", junit_of("SSSM"))
+    expect run_command("record -r a FFF").exit_code == 3
+    result = run_command("record -r a --evidence 1 FFF SSSM")
+    expect result.exit_code == 3 and result.stdout.contains("Failed in quarantine:\n  t3\n")
+    expect result.stdout.lines()[1]
+      == "Nearly everything failed, but not in the new reports alone, so those were counted."
+  })
+}
+
+test "an outage says so when it's only in the new reports" with scenarios {
+  with_tool(() => {
+    write_file("SSSPPP", junit_of("SSSPPP"))
+    expect run_command("record -r a SSSPPP").exit_code == 0
+    expect run_command("record -r a SSSPPP FFF").stdout.lines()[..2] == [
+      "OUTAGE: 3 passed, 3 failed, 0 skipped",
+      "Nearly everything failed in the reports that were new when this run was recorded. "
+        + "An outage counts neither for nor against any test.",
+    ]
+  })
+}
+
 test "a revision is its whole text, without the spaces around it" with scenarios {
   with_tool(() => {
     expect run_command("record --evidence 1 -r 0a1b2c3d4 PP").exit_code == 0
