@@ -345,3 +345,29 @@ test "commands that mix new and repeated reports match the model, and repeat the
     }
   })
 }
+
+// What `status` lists, without its count of runs.
+fn listed_tests() -> Text { run_command("status").stdout.lines()[1..].join("\n") }
+
+test "whatever mix of new and repeated reports is an outage, what's said of it is true" (seed: u64)
+    with scenarios {
+  with_tool(() => {
+    for letters in shards { write_file(letters, junit_of(letters)) }
+    _ = run_command("record {model_options} -r first PP")
+    var rng = random.new(seed)
+    for step in 0..18 {
+      reports = List.filled_by(1 + rng.below(3), _ => "{shards[rng.below(shards.size)]}")
+      before = listed_tests()
+      result = run_command("record {model_options} -r {step / 3} {reports.join(" ")}")
+      if result.exit_code != 3 { continue }
+
+      lines = result.stdout.lines()
+      [passed, failed, _] = lines[0].words().filter_map(word => word.to_int()) else {
+        panic("expected three counts")
+      }
+
+      expect failed * 4 >= (passed + failed) * 3 or lines[1].contains("reports that were new")
+      expect listed_tests() == before or lines[1].ends_with("so those were counted.")
+    }
+  })
+}
