@@ -13,6 +13,9 @@
 - **What does an unknown `status` or `result` mean?** Taken as a skip, so it's never a pass. If it
   meant a failure, and the report has no other sign of that, the build passes. Refusing the report
   would be safer, but would stop every build of a runner that has its own word for a pass.
+- **Do new reports count when they're given beside a repeated outage?** Taken as yes, unless they're
+  an outage by themselves, though the command exits with 3. Ignoring them would let a report that's
+  read twice change the counts. But a small shard of a real outage can then be evidence.
 
 ## Rules that must always hold
 1. A test that has only ever failed is never called flaky.
@@ -20,7 +23,8 @@
 3. Skipped tests add nothing to a clean streak.
 4. Any failure outside quarantine fails the build.
 5. The quarantine never holds more tests than the cap.
-6. An outage counts neither for nor against any test, and never passes the build.
+6. New reports that are an outage count neither for nor against any test. No outage passes the
+   build.
 7. A flaky test earns its way back after enough clean runs in a row, and no sooner.
 8. Only flaky tests are quarantined, and none waits while a place is free.
 9. A test becomes flaky when new evidence brings it to `--evidence`, and no sooner. A revision is
@@ -33,7 +37,8 @@
 - The files of one command are one run. A pass in one file and a failure in another are evidence, so
   give each platform of a build matrix its own history.
 - Only a run's new reports are learned from, and only they decide whether to ignore it as an outage.
-  The verdict also covers the repeated ones, by today's quarantine.
+  The verdict also covers the repeated ones, by today's quarantine. If an outage is only in the new
+  reports, or needs the repeated ones, the output says so.
 - If a command's new reports are an outage, but not all of its reports together, that same set of
   reports is an outage from then on, in any order and with any options. Any other set is judged
   afresh.

@@ -53,6 +53,9 @@ Give `record` the same options each time.
 | `--outage-percent` | 90 | A run is an outage if at least this share of the tests that ran failed, |
 | `--outage-failures` | 3 | and at least this many. It counts neither for nor against any test. |
 
+A report that has been read before is judged again, but isn't counted again. It has no say in
+whether the new reports beside it count: they do, unless they're an outage by themselves.
+
 The history takes a few dozen bytes and a name for each healthy test, however many runs there have
 been, plus 9 bytes for each report and the name of each revision. Recording 200,000 tests takes
 under a second.

@@ -30,9 +30,16 @@ pub type History {
 
 pub History is Bytes { is_saved = true }
 
+// Which of a run's reports make it an outage.
+pub type Outage =
+  | whole_run
+  | new_reports_only  // all of its reports together aren't one
+  | with_repeats      // its new reports alone aren't one, so they're learned from
+
 // What came of recording a run.
 pub data Recorded {
   verdict: Verdict,
+  outage: Outage?,
   results: Results,
   repeated_reports: Int,
   released: List<TestName>,
@@ -248,6 +255,12 @@ pub fn History.record(edit self, revision: Str, reports: [Report], policy: Polic
     identical(@tests, old @tests) and result.verdict.exit_code != 0
   }
 
+  // The kind of outage says truly whether the run was learned from.
+  claim (result.outage is not none) == has_outage
+  claim (result.outage == :with_repeats)
+    == (has_outage and not has_no_news and not is_outage(news, policy))
+  claim if result.outage is some(:whole_run | :new_reports_only) { identical(@tests, old @tests) }
+
   // A repeated report has no say in this, or it could hide an outage in the new ones.
   fresh = @new_results(reports)
   is_new_outage = is_outage(fresh, policy)
@@ -272,7 +285,17 @@ pub fn History.record(edit self, revision: Str, reports: [Report], policy: Polic
 
   is_known_outage = if is_repeat { @hidden_outages.has(run_id(reports)) } else { is_new_outage }
   verdict = if is_known_outage { Verdict.outage } else { judge(results, @quarantine(), policy) }
-  Recorded { verdict, results, repeated_reports, released }
+  outage: Outage? = if verdict != :outage {
+    none
+  } else if not is_outage(results, policy) {
+    :new_reports_only
+  } else if is_repeat or is_new_outage {
+    :whole_run
+  } else {
+    :with_repeats
+  }
+
+  Recorded { verdict, outage, results, repeated_reports, released }
 }
 
 // A test that no longer runs can't earn its way back, and would hold its place for good. Returns

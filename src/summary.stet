@@ -1,5 +1,5 @@
 // The text that the commands print.
-import ./history { History, Recorded }
+import ./history { History, Outage, Recorded }
 import ./reports { TestName }
 
 pub fn of_run(history: History, recorded: Recorded) -> Text {
@@ -31,9 +31,7 @@ fn headline(recorded: Recorded) -> Text {
   verdict = recorded.verdict.name.upper_ascii()
 
   var text = "{verdict}: {passed} passed, {failed} failed, {skipped} skipped\n"
-  if recorded.verdict == :outage {
-    text.add("Nearly everything failed. An outage counts neither for nor against any test.\n")
-  }
+  if recorded.outage is some(outage) { text.add("{explain(outage)}\n") }
 
   if recorded.repeated_reports > 0 {
     repeats = recorded.repeated_reports.with_noun("report", "reports")
@@ -41,6 +39,17 @@ fn headline(recorded: Recorded) -> Text {
   }
 
   text
+}
+
+fn explain(outage: Outage) -> Text {
+  ignored = "An outage counts neither for nor against any test."
+  match outage {
+    :whole_run => "Nearly everything failed. {ignored}"
+    :new_reports_only =>
+      "Nearly everything failed in the reports that were new when this run was recorded. {ignored}"
+    :with_repeats =>
+      "Nearly everything failed, but not in the new reports alone, so those were counted."
+  }
 }
 
 fn flaky_sections(history: History) -> Text {
