@@ -1,21 +1,37 @@
 # Notes
 
 ## Open questions
+- **Are tests with the same full name the same test?** Taken as yes, even in different report files,
+  or if a `file` or `package` attribute tells them apart, or if ` > ` or `\u000a` is in a name as
+  plain text. So a test that has only ever failed can be quarantined by a namesake's passes, and
+  then passes the build. Using those attributes would rename existing tests, and a `file` may hold a
+  path that changes with each build.
 - **Are the same bytes on another revision the same report?** Taken as no, since a runner that
   writes no times makes the same file for every clean run. So a stale report that's recorded under
-  a new revision counts again, and two runs of one revision with identical files count once.
+  a new revision counts again, and one retry in it can quarantine a test. Two runs of one revision
+  with identical files count once.
 - **Does the run that puts a test in quarantine still fail on it?** Taken as no. The verdict goes by
   the quarantine list that's printed with it, so repeating the command repeats the verdict.
 - **Can a revision be evidence again after a release?** Taken as yes. A release clears a test's
   failures but not its passes, so a new failure on an old revision is new evidence.
 - **Is a name that's listed twice in one file a retry?** Taken as no, and the worst outcome stands.
-  They may be two tests with one name, of which one has only ever failed.
+  They may be two tests with one name, of which one has only ever failed. So retries that are
+  written that way are never evidence.
 - **What does an unknown `status` or `result` mean?** Taken as a skip, so it's never a pass. If it
   meant a failure, and the report has no other sign of that, the build passes. Refusing the report
   would be safer, but would stop every build of a runner that has its own word for a pass.
 - **Do new reports count when they're given beside a repeated outage?** Taken as yes, unless they're
   an outage by themselves, though the command exits with 3. Ignoring them would let a report that's
   read twice change the counts. But a small shard of a real outage can then be evidence.
+- **Does each retry's failure count among those that a suite lists?** Taken as yes, since a runner
+  may count every attempt. With one that doesn't, a quarantined test's retries can hide an error
+  that the suite counts but doesn't list, and the build passes.
+- **Does a quarantined test that breaks for good stay in quarantine?** Taken as yes, since the
+  spec's only way out is clean runs. Its failures pass the build until someone runs `forget`.
+- **Should a run whose tests were all skipped pass?** Taken as yes, since nothing failed, though a
+  run with no tests is refused.
+- **May old revisions be dropped to keep the history compact?** Taken as no, since a rerun of one
+  can still be evidence. So it keeps growing if each revision runs only some of the tests.
 
 ## Rules that must always hold
 1. A test that has only ever failed is never called flaky.
@@ -59,7 +75,6 @@
   - Any other word is a skip.
 - A suite with an error of its own, or that counts more failures than it lists, fails the build as
   "(failure outside any test)".
-- A run with no tests, or with any report that can't be read, is refused whole. One whose tests were
-  all skipped passes.
+- A run with no tests, or with any report that can't be read, is refused whole.
 - Revisions are compared as text, without spaces around them, so a short hash isn't the long one.
 - Only `record` creates a history, and one that can't be read is never replaced.

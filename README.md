@@ -56,14 +56,18 @@ Give `record` the same options each time.
 A report that has been read before is judged again, but isn't counted again. It has no say in
 whether the new reports beside it count: they do, unless they're an outage by themselves.
 
-The history takes a few dozen bytes and a name for each healthy test, however many runs there have
-been, plus 9 bytes for each report and the name of each revision. Recording 200,000 tests takes
-under a second.
+A test is known only by its suites, class and name, so make sure that no two tests share all three.
+Otherwise one's passes can put the other in quarantine.
+
+The history takes a few dozen bytes and a name for each test that passes on every revision, however
+many runs there have been, plus 9 bytes for each report and the name of each revision. Each gap in a
+test's passes adds about 6 bytes, even if it just wasn't run. So 2,000 tests that each run on every
+other revision take 5.5 MB after 1,000 revisions. Recording 200,000 tests takes under a second.
 
 ## What's proved
 
 These are proved of the code that takes reports, once they're parsed and have ids, and updates the
-history. They cover the calls that finish.
+history. They cover the calls that finish, and take tests with the same full name to be one test.
 
 **Evidence**
 - A test is called flaky only if a report said that it passed.
@@ -102,7 +106,8 @@ decodes to the same history.
 ## What's only tested
 
 - Reading the command line, and passing its command, options and files to the code above.
-- Reading XML. Of that, it's only proved that the worse of two outcomes hides no failure.
+- Reading XML, which includes naming each test and telling whether it passed. Of that, it's only
+  proved that the worse of two outcomes hides no failure.
 - Telling that two reports are the same, which goes by a hash.
 - What's printed, and that the tests found by one run queue by name.
 - Saving the right history, through crashes, power cuts and runs at the same time, and reading one
