@@ -371,3 +371,87 @@ test "whatever mix of new and repeated reports is an outage, what's said of it i
     }
   })
 }
+
+test "a broken test isn't quarantined for the passes of a namesake in another file or package"
+    with scenarios {
+  with_tool(() => {
+    write_file(
+      "web.xml",
+      """
+        <testsuites>
+          <testsuite name="Button">
+            <testcase name="renders" file="web/Button.test.js"><failure/></testcase>
+          </testsuite>
+          <testsuite name="Util" package="shop">
+            <testcase name="parses"><failure/></testcase>
+          </testsuite>
+        </testsuites>
+        """,
+    )
+
+    write_file(
+      "admin.xml",
+      """
+        <testsuites>
+          <testsuite name="Button" file="admin/Button.test.js"><testcase name="renders"/></testsuite>
+          <testsuite name="Util" package="billing"><testcase name="parses"/></testsuite>
+        </testsuites>
+        """,
+    )
+
+    for revision in ["a", "b"] {
+      expect run_command("record -r {revision} --evidence 1 web.xml admin.xml") == printed(1, """
+        FAILED: 2 passed, 2 failed, 0 skipped
+
+        Failed outside quarantine:
+          shop > Util > parses
+          web/Button.test.js > Button > renders
+
+        Quarantine is empty.
+        """)
+    }
+  })
+}
+
+test "a test keeps its name wherever it's built, and whichever element gives its file"
+    with scenarios {
+  with_tool(() => {
+    write_file(
+      "first.xml",
+      """
+        <testsuites>
+          <testsuite name="cart">
+            <testcase name="pays" file="/agent1/cart.php"><failure/></testcase>
+          </testsuite>
+          <testsuite name="tax.test.ts" package="shop" file="all.ts">
+            <testcase name="rounds" file="tax.test.ts"><failure/></testcase>
+          </testsuite>
+        </testsuites>
+        """,
+    )
+
+    write_file(
+      "second.xml",
+      """
+        <testsuites>
+          <testsuite name="cart"><testcase name="pays" file="C:\\agent2\\cart.php"/></testsuite>
+          <testsuite name="tax.test.ts" package="shop" file="tax.test.ts">
+            <testcase name="rounds" file=""/>
+          </testsuite>
+        </testsuites>
+        """,
+    )
+
+    expect run_command("record -r a --evidence 1 first.xml second.xml") == printed(0, """
+      PASSED: 0 passed, 2 failed, 0 skipped
+
+      Failed in quarantine:
+        cart > pays
+        shop > tax.test.ts > rounds
+
+      Quarantine (2 of 10):
+        cart > pays  (flaked on 1 revision, clean streak 0)
+        shop > tax.test.ts > rounds  (flaked on 1 revision, clean streak 0)
+      """)
+  })
+}
