@@ -29,6 +29,78 @@ test "a test is named by its suites, its class and its own name" {
     == ["cart > adds <1>: passed", "cart > tax > Vat > rounds: failed", "top: skipped"]
 }
 
+// What one element may say of a test's package and file. A part that's none is left to the
+// elements around it.
+table Package | attribute: Str   | part: Str? {
+  missing     | ""               | none
+  empty       | "package=''"     | none
+  shop        | "package='shop'" | "shop"
+  rooted      | "package='/pkg'" | "/pkg"
+}
+
+table File        | attribute: Str      | part: Str? {
+  missing         | ""                  | none
+  empty           | "file=''"           | none
+  web             | "file='web/b.js'"   | "web/b.js"
+  admin           | "file='admin/b.js'" | "admin/b.js"
+  one_letter      | "file='c'"          | "c"
+  digit_and_colon | "file='1:b.js'"     | "1:b.js"
+  word_and_colon  | "file='lib:b.js'"   | "lib:b.js"
+  unix            | "file='/ci/b.js'"   | ""
+  share           | `file='\\ci\b.js'`  | ""
+  drive           | `file='C:\b.js'`    | ""
+  lower_drive     | "file='d:b.js'"     | ""
+}
+
+// What <testsuites>, an outer suite, an inner suite and the test say, in that order.
+type Origin = [(Package, File); 4]
+
+fn report_from(origin: Origin) -> Text {
+  said = origin.map(((package, file)) => "{package.attribute} {file.attribute}")
+  "<testsuites {said[0]}><testsuite name='outer' {said[1]}>"
+    + "<testsuite package='closed' file='closed.js'/><testsuite name='inner' {said[2]}>"
+    + "<testcase name='t' {said[3]}/></testsuite></testsuite></testsuites>"
+}
+
+fn package_and_file(origin: Origin) -> List<Text> {
+  packages = origin.filter_map(((package, _)) => package.part)
+  files = origin.filter_map(((_, file)) => file.part)
+  [packages.last() else "", files.last() else ""].map(part => "{part}")
+}
+
+test "namesakes are one test only if their packages and relative files are the same" (
+  first: Origin,
+  second: Origin,
+) {
+  expect (parse(report_from(first)).keys() == parse(report_from(second)).keys())
+    == (package_and_file(first) == package_and_file(second))
+}
+
+test "a name begins with the nearest package, and the nearest file if it's relative" (
+  origin: Origin,
+) {
+  start = package_and_file(origin).filter(part => part != "").map(part => "{part} > ").join("")
+  expect listing(report_from(origin)) == ["{start}outer > inner > t: passed"]
+}
+
+test "equal neighbors in a name appear once, apart from the test's own name" {
+  for (package, file, suite, name) in [
+    ("t", "t", "t", "t > t"),
+    ("t", "/ci/t", "t", "t > t"),
+    ("t", "f", "t", "t > f > t > t"),
+    ("p", "p", "s", "p > s > t"),
+  ] {
+    expect listing(
+      "<testsuite package='{package}' file='{file}' name='{suite}'><testcase name='t'/></testsuite>"
+    ) == ["{name}: passed"]
+  }
+}
+
+test "a failure outside any test is named by its suite's package and file" {
+  expect listing("<testsuites package='p'><testsuite name='s' file='f' errors='1'/></testsuites>")
+    == ["p > f > s > (failure outside any test): failed"]
+}
+
 test "each way to state an outcome" {
   expect outcome_with(each("", "<system-out>failure</system-out>")) == :passed
   expect outcome_with(each("<failure/>", "<error/>", "<rerunFailure/>", "<rerunError/>")) == :failed
