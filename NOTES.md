@@ -1,11 +1,10 @@
 # Notes
 
 ## Open questions
-- **Are tests with the same full name the same test?** Taken as yes, even in different report files,
-  or if a `file` or `package` attribute tells them apart, or if ` > ` or `\u000a` is in a name as
-  plain text. So a test that has only ever failed can be quarantined by a namesake's passes, and
-  then passes the build. Using those attributes would rename existing tests, and a `file` may hold a
-  path that changes with each build.
+- **Are namesakes one test if their packages or files differ, but their full names come out the
+  same?** Taken as yes, since the name is all that's printed, or given to `forget`. It happens when
+  parts are merged or missing: suite `cart` in package `cart` is named like suite `cart` in no
+  package, and package `x` like file `x`. Rule 1 doesn't tell such tests apart.
 - **Are the same bytes on another revision the same report?** Taken as no, since a runner that
   writes no times makes the same file for every clean run. So a stale report that's recorded under
   a new revision counts again, and one retry in it can quarantine a test. Two runs of one revision
@@ -34,7 +33,8 @@
   can still be evidence. So it keeps growing if each revision runs only some of the tests.
 
 ## Rules that must always hold
-1. A test that has only ever failed is never called flaky.
+1. A test that has only ever failed is never called flaky, whatever its namesakes in other packages
+   or relative files do.
 2. Reading a report twice changes no count.
 3. Skipped tests add nothing to a clean streak.
 4. Any failure outside quarantine fails the build.
@@ -66,15 +66,19 @@
   latest tests back to wait.
 - A test that passed on a retry (`flakyFailure`, `flakyError`) both failed and passed. That's
   evidence, counts toward an outage, and fails the build outside quarantine.
-- A test is known by its suites, class and name, joined by ` > `. Control characters are written as
-  `\u000a`. Reports are read as UTF-8, and any other byte, such as E9, is written as `\u10fee9`.
+- In a name, control characters are written as `\u000a`. Reports are read as UTF-8, and any other
+  byte, such as E9, is written as `\u10fee9`.
+- Tests with the same full name are one test, even in different reports, or if ` > ` or `\u000a` is
+  in a name as plain text.
+- `testsuites` can give its tests a `package` or a `file`, though its name is left out. A relative
+  `file` is compared as text, so `./a.js` isn't `a.js`.
 - An `error` is a failure, and a failure outweighs a skip. A test's `status` and `result`
   attributes count too, in upper or lower case:
   - `run`, `completed`, `pass`, `passed`, `success`, `successful` and `ok` allow a pass.
   - `fail`, `failed`, `failure`, `error`, `errored` and `timeout` are failures.
   - Any other word is a skip.
 - A suite with an error of its own, or that counts more failures than it lists, fails the build as
-  "(failure outside any test)".
+  "(failure outside any test)", after its package, file and suites.
 - A run with no tests, or with any report that can't be read, is refused whole.
 - Revisions are compared as text, without spaces around them, so a short hash isn't the long one.
 - Only `record` creates a history, and one that can't be read is never replaced.

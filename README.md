@@ -56,13 +56,27 @@ Give `record` the same options each time.
 A report that has been read before is judged again, but isn't counted again. It has no say in
 whether the new reports beside it count: they do, unless they're an outage by themselves.
 
-A test is known only by its suites, class and name, so make sure that no two tests share all three.
-Otherwise one's passes can put the other in quarantine.
-
 The history takes a few dozen bytes and a name for each test that passes on every revision, however
 many runs there have been, plus 9 bytes for each report and the name of each revision. Each gap in a
 test's passes adds about 6 bytes, even if it just wasn't run. So 2,000 tests that each run on every
 other revision take 5.5 MB after 1,000 revisions. Recording 200,000 tests takes under a second.
+
+## Test names
+
+A test is known by its full name, which is its `package`, its `file`, its suites, its class and its
+own name, as in `shop > web/Button.test.js > Button > renders`.
+
+- The `package` and the `file` each come from the test, or else from the nearest suite around it
+  that has one. An empty attribute counts as missing.
+- If that `file` begins with `/`, `\`, or a letter and a colon, it's left out, since such paths
+  change between builds.
+- Neighboring parts that are equal appear once, apart from the test's own name.
+- A test whose name changes starts a new record. The old one stays, and keeps any place in
+  quarantine, until you `forget` it. That includes a test that was recorded before names had a
+  package and a file.
+
+Namesakes that none of this tells apart are still one test, and one's passes can put the other in
+quarantine. Give their modules separate histories.
 
 ## What's proved
 

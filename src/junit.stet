@@ -13,9 +13,13 @@ const stray_failure = "(failure outside any test)"
 
 type Kind = suite | test_case | other
 
+// Where a test is defined, which tells it from its namesakes. A part is empty if it's missing.
+type Origin { package: Text = "", file: Text = "" }
+
 // An element that hasn't been closed yet.
 type Scope {
   kind: Kind,
+  origin: Origin = Origin {},
   names: List<Text> = [],       // what it adds to a test's full name
   outcome: Outcome = :passed,   // the worst that it or its children state
   declared_failures: i128 = 0,  // by its attributes
@@ -41,21 +45,33 @@ pub fn parse(contents: [u8]) -> Results {
 }
 
 fn Reader.open(edit self, element: Element) {
-  scope = scope_of(element)
+  var scope = scope_of(element)
   if @scopes.is_empty() and scope.kind != :suite {
     fail InvalidReport { reason: "expected <testsuites> or <testsuite>, not <{element.name}>" }
   }
 
+  if scope.kind != :other { scope.origin = @origin_of(element) }
   @has_root = true
   @scopes.push(scope)
 }
 
+// What the element leaves out comes from the suites around it.
+fn Reader.origin_of(self, element: Element) -> Origin {
+  var origin = Origin { package: element.attribute("package"), file: element.attribute("file") }
+  if @scopes.last_where(scope => scope.kind == :suite) is some(suite) {
+    if origin.package.is_empty() { origin.package = suite.origin.package }
+    if origin.file.is_empty() { origin.file = suite.origin.file }
+  }
+
+  origin
+}
+
 fn Reader.close(edit self) {
   scope = @scopes.pop() else panic("only an open element is closed")
-  if scope.kind == :test_case { @add_result(scope.names, scope.outcome) }
+  if scope.kind == :test_case { @add_result(scope.origin, scope.names, scope.outcome) }
   if scope.kind == :suite
       and (scope.outcome.has_failure or scope.declared_failures > scope.listed_failures) {
-    @add_result(scope.names + [stray_failure], :failed)
+    @add_result(scope.origin, scope.names + [stray_failure], :failed)
   }
 
   if edit @scopes.last() is some(parent) {
@@ -64,9 +80,15 @@ fn Reader.close(edit self) {
   }
 }
 
-fn Reader.add_result(edit self, names: [Text], outcome: Outcome) {
-  name = full_name(@scopes.flat_map(scope => copy scope.names) + names)
+fn Reader.add_result(edit self, origin: Origin, names: [Text], outcome: Outcome) {
+  name = full_name(origin.names() + @scopes.flat_map(scope => copy scope.names) + names)
   @results[name] = worse(@results.get(name) else outcome, outcome)
+}
+
+// An absolute path is left out, since it changes between builds.
+fn Origin.names(self) -> List<Text> {
+  is_absolute = @file.bytes is ['/' | '\\', ..] | ['a'..='z' | 'A'..='Z', ':', ..]
+  if is_absolute { [@package] } else { [@package, @file] }
 }
 
 fn scope_of(element: Element) -> Scope {

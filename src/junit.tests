@@ -53,34 +53,34 @@ table File        | attribute: Str      | part: Str? {
 }
 
 // What <testsuites>, an outer suite, an inner suite and the test say, in that order.
-type Origin = [(Package, File); 4]
+type Nesting = [(Package, File); 4]
 
-fn report_from(origin: Origin) -> Text {
-  said = origin.map(((package, file)) => "{package.attribute} {file.attribute}")
+fn report_from(nesting: Nesting) -> Text {
+  said = nesting.map(((package, file)) => "{package.attribute} {file.attribute}")
   "<testsuites {said[0]}><testsuite name='outer' {said[1]}>"
     + "<testsuite package='closed' file='closed.js'/><testsuite name='inner' {said[2]}>"
     + "<testcase name='t' {said[3]}/></testsuite></testsuite></testsuites>"
 }
 
-fn package_and_file(origin: Origin) -> List<Text> {
-  packages = origin.filter_map(((package, _)) => package.part)
-  files = origin.filter_map(((_, file)) => file.part)
+fn package_and_file(nesting: Nesting) -> List<Text> {
+  packages = nesting.filter_map(((package, _)) => package.part)
+  files = nesting.filter_map(((_, file)) => file.part)
   [packages.last() else "", files.last() else ""].map(part => "{part}")
 }
 
 test "namesakes are one test only if their packages and relative files are the same" (
-  first: Origin,
-  second: Origin,
+  first: Nesting,
+  second: Nesting,
 ) {
   expect (parse(report_from(first)).keys() == parse(report_from(second)).keys())
     == (package_and_file(first) == package_and_file(second))
 }
 
 test "a name begins with the nearest package, and the nearest file if it's relative" (
-  origin: Origin,
+  nesting: Nesting,
 ) {
-  start = package_and_file(origin).filter(part => part != "").map(part => "{part} > ").join("")
-  expect listing(report_from(origin)) == ["{start}outer > inner > t: passed"]
+  start = package_and_file(nesting).filter(part => part != "").map(part => "{part} > ").join("")
+  expect listing(report_from(nesting)) == ["{start}outer > inner > t: passed"]
 }
 
 test "equal neighbors in a name appear once, apart from the test's own name" {
