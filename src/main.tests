@@ -1,4 +1,5 @@
 // These tests run the real main on a simulated machine.
+import codec
 import random
 import server/scenarios {
   CommandResult, check_all_or_nothing, check_concurrent, read_file, read_file_bytes, run_command,
@@ -453,5 +454,118 @@ test "a test keeps its name wherever it's built, and whichever element gives its
         cart > pays  (flaked on 1 revision, clean streak 0)
         shop > tax.test.ts > rounds  (flaked on 1 revision, clean streak 0)
       """)
+  })
+}
+
+test "a cached report with a timestamp isn't evidence on a second revision" with scenarios {
+  with_tool(() => {
+    write_file(
+      "cached.xml",
+      """
+        <testsuites>
+          <testsuite name="cart" timestamp="2027-01-06T10:00:00">
+            <testcase name="pays" time="0.41"><flakyFailure/></testcase>
+          </testsuite>
+        </testsuites>
+        """,
+    )
+
+    write_file(
+      "plain.xml",
+      """
+        <testsuite name="mail" timestamp="">
+          <testcase name="sends"><flakyFailure/></testcase>
+        </testsuite>
+        """,
+    )
+
+    expect run_command("record -r a cached.xml plain.xml") == printed(1, """
+      FAILED: 0 passed, 2 failed, 0 skipped
+
+      Failed outside quarantine:
+        cart > pays
+        mail > sends
+
+      Quarantine is empty.
+      """)
+
+    expect run_command("record -r b cached.xml plain.xml") == printed(1, """
+      FAILED: 0 passed, 2 failed, 0 skipped
+      Not counted again: 1 report that had already been read.
+
+      Failed outside quarantine:
+        cart > pays
+
+      Failed in quarantine:
+        mail > sends
+
+      Quarantine (1 of 10):
+        mail > sends  (flaked on 2 revisions, clean streak 0)
+      """)
+
+    expect run_command("status") == printed(0, """
+      2 tests, 2 runs, 0 outages
+
+      Quarantine (1 of 10):
+        mail > sends  (flaked on 2 revisions, clean streak 0)
+
+      Under suspicion:
+        cart > pays  (flaked on 1 revision, clean streak 0)
+      """)
+  })
+}
+
+test "a cached pass is one clean run, on however many revisions" with scenarios {
+  with_tool(() => {
+    write_file("PP@1", junit_of("PP@1"))
+    expect run_command("record -r a --evidence 1 PM").exit_code == 0
+    for revision in 1..=10 {
+      expect run_command("record -r {revision} PP@1").stdout.ends_with("clean streak 1)\n")
+    }
+  })
+}
+
+// A release that ignored timestamps saved this, after these runs of the reports that `junit_of`
+// writes. The last two runs were outages.
+const early_runs = ["a PM@1", "a PP", "a SSSPPP@1", "b SSSPPP@1", "b SSSPPP@1 FFF@1", "c FFF@2"]
+const early_history = """
+  666c616b7920686973746f72790a429a28c087bf19cf57296c009449de34e909f7661ffd101db057dd96d31f77bc72c6
+  394a4aa31faa30752d3d1082561f8ae188ce6b6ae3921f58bcc962bf7bad261fc9b7c2da5d8080170a61eb0258bcc962
+  bf7bad268ae188ce6b6ae3926a427430853c111f4d287bea95dfff815681a102c090f8bb0000e0408156816002427431
+  853c111f4d287bea95dfff815681a102c090f8bb0000e04100815681a102c090f8bb000001427433853c111f4d287bea
+  95dfff815681a102c090f8bb0001e0408156816002427434853c111f4d287bea95dfff815681a102c090f8bb0001e040
+  8156816002427435853c111f4d287bea95dfff815681a102c090f8bb0001e040815681600262416141620206
+  """
+
+fn with_early_history(scene: fn()) {
+  with_tool(() => {
+    for name in ["PM@1", "SSSPPP@1", "FFF@1", "FFF@2"] { write_file(name, junit_of(name)) }
+    saved = codec.from_hex(early_history.replace("\n", "")) else panic("expected hex")
+    write_file(".flaky-history", saved)
+    scene()
+  })
+}
+
+test "what an earlier release read is still a repeat on its revision, with the same verdict"
+    with scenarios {
+  with_early_history(() => {
+    expect run_command("record -r new PP").exit_code == 0
+    before = read_file_bytes(".flaky-history")
+    expect early_runs.map(run => run_command("record -r {run}").exit_code) == [1, 0, 0, 0, 3, 3]
+    expect read_file_bytes(".flaky-history") == before
+  })
+}
+
+test "a timestamped report that an earlier release counted doesn't count again" with scenarios {
+  with_early_history(() => {
+    for revision in ["b", "c", "d", "e"] {
+      before = run_command("status")
+      expect run_command("record -r {revision} PM@1").exit_code == 1
+      expect run_command("record -r {revision} FFF@1").exit_code == 3
+      expect run_command("status") == before
+
+      // One with no timestamp is new here.
+      expect not run_command("record -r {revision} PP").stdout.contains("Not counted again")
+    }
   })
 }

@@ -22,9 +22,11 @@ table child_for(outcome: Outcome) -> Str {
   :skipped => "<skipped/>"
 }
 
-// Writes the same run as a JUnit report.
-pub fn junit_of(letters: Str) -> Text {
+// Writes the same run as a JUnit report. "PFS@1" gives it the timestamp 1.
+pub fn junit_of(report: Str) -> Text {
+  (letters, timestamp) = report.cut('@')
+  attribute = if timestamp is some(time) { " timestamp='{time}'" } else { "" }
   cases = results_of(letters)
     .map((name, outcome) => "<testcase name='{name}'>{child_for(outcome)}</testcase>")
-  "<testsuite>{cases.join("\n")}</testsuite>"
+  "<testsuite{attribute}>{cases.join("\n")}</testsuite>"
 }
