@@ -317,16 +317,15 @@ test "a long series of runs matches the model" (seed: u64) with scenarios {
 // With the model's options, FFF is an outage alone, but not beside a report that runs t3 and t4.
 const shards = ["FFF", "SSSPP", "PPP", "MMMPP", "SFSPF"]
 
-test "commands that mix new and repeated reports match the model, and repeat their verdicts" (
-  seed: u64,
-) with scenarios {
+// Draws commands from these reports, and gives each one twice.
+fn expect_mix_to_match_model(choices: [Str], seed: u64) {
   with_tool(() => {
-    for letters in shards { write_file(letters, junit_of(letters)) }
+    for letters in choices { write_file(letters, junit_of(letters)) }
     var rng = random.new(seed), model = Model()
     for step in 0..18 {
       revision = step / 3
       reports: List<Text> =
-        List.filled_by(1 + rng.below(3), _ => "{shards[rng.below(shards.size)]}")
+        List.filled_by(1 + rng.below(3), _ => "{choices[rng.below(choices.size)]}")
       command = "record {model_options} -r {revision}"
       first = run_command("{command} {reports.join(" ")}")
       expect first.exit_code == model.record(revision, reports).0
@@ -344,6 +343,36 @@ test "commands that mix new and repeated reports match the model, and repeat the
 
       expect run_command("status").stdout == model.status()
     }
+  })
+}
+
+test "commands that mix new and repeated reports match the model, and repeat their verdicts" (
+  seed: u64,
+) with scenarios {
+  expect_mix_to_match_model(shards, seed)
+}
+
+test "so do commands that mix reports with and without timestamps" (seed: u64) with scenarios {
+  expect_mix_to_match_model(
+    ["FFF@1", "FFF@2", "SSSPP@1", "PPP@1", "PPP", "MMMPP@1", "MMMPP@2", "SFSPF"],
+    seed,
+  )
+}
+
+test "a report counts once exactly if one of its suites has a timestamp" (has_one: [Bool; 5])
+    with scenarios {
+  with_tool(() => {
+    said = has_one.map(is_set => if is_set { "timestamp='10:00'" } else { "timestamp=''" })
+    write_file(
+      "report",
+      "<testsuites {said[0]}><testsuite {said[1]}><testsuite {said[2]}>"
+        + "<testcase name='t' {said[4]}><flakyFailure/></testcase>"
+        + "</testsuite></testsuite><testsuite {said[3]}/></testsuites>",
+    )
+
+    for revision in ["a", "b", "c"] { _ = run_command("record -r {revision} report") }
+    counted = if has_one[..4].has(true) { "1 revision," } else { "3 revisions," }
+    expect run_command("status").stdout.contains("t  (flaked on {counted}")
   })
 }
 

@@ -1,6 +1,6 @@
 // A slow, plain version of the README's rules, which calls none of the program's code. It keeps a
 // log of each test's results, and works everything out from that. A report is a letter for each
-// test, as in samples.tests.
+// test, and may have a timestamp, as in samples.tests.
 
 pub const model_options = "--cap 2 --evidence 2 --clean-runs 3 --outage-percent 75"
 
@@ -8,11 +8,18 @@ const all_tests = [0, 1, 2, 3, 4]
 
 data Entry { run: Int, revision: Int, passed: Bool, failed: Bool }
 
+// A report, and the revision that it belongs to. One with a timestamp is the same on them all.
+type Identity = (Text, Int?)
+
+fn identity(report: Str, revision: Int) -> Identity {
+  (report, if report.has('@') { none } else { revision })
+}
+
 pub type Model {
-  seen: List<(Int, Text)> = [],
+  seen: List<Identity> = [],
   logs: List<List<Entry>> = [[], [], [], [], []],
   runs: Int = 0,
-  outages: List<(Int, Set<Text>)> = [],  // each one's revision, and all the reports that it gave
+  outages: List<Set<Identity>> = [],  // all the reports that each one gave
 }
 
 pub fn Model.new() -> Model { Model {} }
@@ -29,7 +36,7 @@ fn streak(log: [Entry]) -> Int {
 }
 
 // A test that a report leaves out is as good as skipped.
-fn letter(report: Str, at: Int) -> u8 { report.get(at) else 'S' }
+fn letter(report: Str, at: Int) -> u8 { report.cut('@').0.get(at) else 'S' }
 
 fn failures(reports: [Text]) -> List<Int> {
   all_tests.filter(at => reports.any(report => letter(report, at) is 'F' | 'M'))
@@ -53,11 +60,12 @@ fn Model.flaky(self) -> List<Int> {
 
 // Returns the exit code, and the tests that were released.
 pub fn Model.record(edit self, revision: Int, reports: [Text]) -> (Int, List<Text>) {
-  fresh = reports.filter(report => not @seen.has((revision, copy report)))
-  for report in fresh { @seen.push((revision, report)) }
+  fresh = reports.filter(report => not @seen.has(identity(report, revision)))
+  for report in fresh { @seen.push(identity(report, revision)) }
   if not fresh.is_empty() { @runs += 1 }
-  if is_outage(fresh) { @outages.push((revision, Set.of(reports))) }
-  if @outages.has((revision, Set.of(reports))) { return (3, []) }
+  given = Set.of(reports.map(report => identity(report, revision)))
+  if is_outage(fresh) { @outages.push(given) }
+  if @outages.has(given) { return (3, []) }
 
   var released = List<Text>()
   for at in all_tests {
