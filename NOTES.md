@@ -5,10 +5,6 @@
   same?** Taken as yes, since the name is all that's printed, or given to `forget`. It happens when
   parts are merged or missing: suite `cart` in package `cart` is named like suite `cart` in no
   package, and package `x` like file `x`. Rule 1 doesn't tell such tests apart.
-- **Are the same bytes on another revision the same report?** Taken as no, since a runner that
-  writes no times makes the same file for every clean run. So a stale report that's recorded under
-  a new revision counts again, and one retry in it can quarantine a test. Two runs of one revision
-  with identical files count once.
 - **Does the run that puts a test in quarantine still fail on it?** Taken as no. The verdict goes by
   the quarantine list that's printed with it, so repeating the command repeats the verdict.
 - **Can a revision be evidence again after a release?** Taken as yes. A release clears a test's
@@ -35,7 +31,8 @@
 ## Rules that must always hold
 1. A test that has only ever failed is never called flaky, whatever its namesakes in other packages
    or relative files do.
-2. Reading a report twice changes no count.
+2. Reading a report twice changes no count. A timestamped report counts once, on however many
+   revisions it's recorded.
 3. Skipped tests add nothing to a clean streak.
 4. Any failure outside quarantine fails the build.
 5. The quarantine never holds more tests than the cap.
@@ -52,6 +49,7 @@
 ## Other rules
 - The files of one command are one run. A pass in one file and a failure in another are evidence, so
   give each platform of a build matrix its own history.
+- Two runs of one revision with identical files count once.
 - Only a run's new reports are learned from, and only they decide whether to ignore it as an outage.
   The verdict also covers the repeated ones, by today's quarantine. If an outage is only in the new
   reports, or needs the repeated ones, the output says so.

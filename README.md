@@ -53,13 +53,29 @@ Give `record` the same options each time.
 | `--outage-percent` | 90 | A run is an outage if at least this share of the tests that ran failed, |
 | `--outage-failures` | 3 | and at least this many. It counts neither for nor against any test. |
 
-A report that has been read before is judged again, but isn't counted again. It has no say in
-whether the new reports beside it count: they do, unless they're an outage by themselves.
-
 The history takes a few dozen bytes and a name for each test that passes on every revision, however
 many runs there have been, plus 9 bytes for each report and the name of each revision. Each gap in a
 test's passes adds about 6 bytes, even if it just wasn't run. So 2,000 tests that each run on every
 other revision take 5.5 MB after 1,000 revisions. Recording 200,000 tests takes under a second.
+
+## Repeated reports
+
+A report that has been read before is judged again, but isn't counted again. It has no say in
+whether the new reports beside it count: they do, unless they're an outage by themselves.
+
+If any `testsuite` or `testsuites` in a report has a nonempty `timestamp`, the same bytes are the
+same report on every revision, so one that a build cache restores counts once. Other reports are
+repeats only on the same revision. That has two limits:
+
+- A cached report without a timestamp counts again on each revision. One retry in it can quarantine
+  a test, and one pass can release it. Leave such reports out of `record`.
+- If a runner's timestamp never changes, two real runs that write the same bytes count once. So its
+  tests may never gather enough evidence, or earn their way back. Remove that attribute.
+
+A history from before timestamps were read still knows its reports. Each new timestamped report is
+looked up under each of those early revisions, which adds about 2 seconds for 2,000 reports and
+5,000 early revisions. If such a history had nothing but outages on a revision, it didn't save that
+revision's name, so those reports are repeats only there.
 
 ## Test names
 
@@ -80,8 +96,9 @@ quarantine. Give their modules separate histories.
 
 ## What's proved
 
-These are proved of the code that takes reports, once they're parsed and have ids, and updates the
-history. They cover the calls that finish, and take tests with the same full name to be one test.
+These are proved of the code that takes reports, once they're parsed and hashed, and updates the
+history. They cover the calls that finish, and take tests with the same full name to be one test,
+and reports with the same id to be one report.
 
 **Evidence**
 - A test is called flaky only if a report said that it passed.
@@ -95,6 +112,8 @@ history. They cover the calls that finish, and take tests with the same full nam
   one has no effect on any test's passes, failures, evidence or streak.
 - Recording the same reports twice in a row, with the same options, gives the same verdict. The
   second time releases nothing and leaves the history as it was.
+- Once a timestamped report has been counted, it's a repeat on every revision. So is one that was
+  read on an early revision that the history names. Any other report goes by its revision too.
 
 **Streaks and release**
 - A run adds at most 1 to a streak, and nothing for a test that didn't pass, such as a skipped one.
@@ -122,7 +141,8 @@ decodes to the same history.
 - Reading the command line, and passing its command, options and files to the code above.
 - Reading XML, which includes naming each test and telling whether it passed. Of that, it's only
   proved that the worse of two outcomes hides no failure.
-- Telling that two reports are the same, which goes by a hash.
+- Telling that two reports have the same bytes, which goes by a hash, finding a timestamp, and
+  recording each report under the id that was chosen for it.
 - What's printed, and that the tests found by one run queue by name.
 - Saving the right history, through crashes, power cuts and runs at the same time, and reading one
   that the first release saved.

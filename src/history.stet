@@ -4,7 +4,8 @@ part history_repeats
 import bytes { Bytes }
 import ./policy { Policy }
 import ./reports {
-  Report, Results, RunId, TestName, combine, fails_in, fails_only, outcome_in, passes_in, run_id,
+  Fingerprint, Report, Results, RunId, TestName, combine, fails_in, fails_only, outcome_in,
+  passes_in, run_id,
 }
 import ./revisions { Revision }
 import ./track_record { TrackRecord }
@@ -20,6 +21,9 @@ pub type History {
   // The runs whose new reports were an outage, though all of their reports together aren't. When
   // such a run is repeated, nothing else says which of its reports were new.
   hidden_outages: Set<RunId> = Set(),
+  // How many of the revisions were added since timestamped reports have had lasting ids. The rest
+  // come first, and are from an early release, which tied every report's id to its revision.
+  later_revisions: Size = 0,
 }
   claim every run in @hidden_outages {
     every id in run { @report_ids.has(id) }
@@ -153,6 +157,43 @@ pub fn History.new_results(self, reports: [Report]) -> Results {
   combine(reports.filter(report => not @has_read(report)))
 }
 
+// Whether an early release, which ignored timestamps, added this revision.
+pub spec fn History.is_early(self, revision: Text) -> Bool {
+  @revisions.position(revision) is some(number) and number < @revisions.size - @later_revisions
+}
+
+// Returns the id that a report was read under, or else the one to save for it.
+pub fn History.id_of(self, report: Fingerprint, revision: Str) -> u64 {
+  // A report with no timestamp is a repeat only on the same revision. One that was read on this
+  // revision keeps its id, which `hidden_outages` may hold.
+  claim if not report.is_timestamped or @report_ids.has(report.id_on(revision)) {
+    result == report.id_on(revision)
+  }
+
+  // A timestamped report is a repeat on every revision, whichever release read it.
+  claim if report.is_timestamped {
+    @report_ids.has(result)
+      == (@report_ids.has(report.lasting_id())
+        or @report_ids.has(report.id_on(revision))
+        or any early in @revisions { @is_early(early) and @report_ids.has(report.id_on(early)) })
+  }
+
+  claim if report.is_timestamped and not @report_ids.has(result) { result == report.lasting_id() }
+
+  id = report.id_on(revision)
+  if not report.is_timestamped or @report_ids.has(id) { return id }
+
+  lasting_id = report.lasting_id()
+  if @report_ids.has(lasting_id) { return lasting_id }
+
+  for number in 0..@revisions.size - @later_revisions {
+    early_id = report.id_on(@revisions.key_at(number))
+    if @report_ids.has(early_id) { return early_id }
+  }
+
+  lasting_id
+}
+
 pub fn History.has_read(self, report: Report) -> Bool { @report_ids.has(report.id) }
 
 pub fn History.record(edit self, revision: Str, reports: [Report], policy: Policy) -> Recorded {
@@ -175,6 +216,7 @@ pub fn History.record(edit self, revision: Str, reports: [Report], policy: Polic
 
   // A revision keeps its number.
   claim every known in was.revisions { @revisions.position(known) == was.revisions.position(known) }
+  claim @revisions.size - @later_revisions == was.revisions.size - was.later_revisions
 
   // Reading a report twice changes no count.
   claim every id: u64 {
@@ -277,7 +319,7 @@ pub fn History.record(edit self, revision: Str, reports: [Report], policy: Polic
       @outages += 1
       if not is_outage(results, policy) { @hidden_outages.add(run_id(reports)) }
     } else {
-      @revisions.add(revision)
+      if @revisions.add(revision) { @later_revisions += 1 }
       number = @revisions.position(revision) else panic("the revision was just added")
       released = learn(edit @tests, fresh, number, @runs, policy)
     }

@@ -1,4 +1,5 @@
-// A rule that compares two commands. The program never calls this, and it's here for its claim.
+// Rules that compare two commands. The program never calls these, and they're here for their
+// claims.
 part of history
 
 // Repeating a command repeats its verdict, releases nothing and leaves the history as it was.
@@ -28,4 +29,22 @@ pub fn repeats_its_verdict(
   proof_only(
     second.verdict == first.verdict and second.released.is_empty() and identical(history, between)
   )
+}
+
+// Once a run has counted a timestamped report, that's a repeat on every revision.
+pub fn counts_timestamped_report_once(
+  take history: History,
+  report: Fingerprint,
+  revision: Str,
+  run: [Report],
+  next_revision: Str,
+  policy: Policy,
+) -> ProofOnly<Bool> {
+  claim result
+
+  id = history.id_of(report, revision)
+  is_counted = run.any(given => given.id == id and not history.has_read(given))
+  _ = history.record(revision, run, policy)
+  is_repeat = history.report_ids.has(history.id_of(report, next_revision))
+  proof_only(if report.is_timestamped and is_counted { is_repeat } else { true })
 }

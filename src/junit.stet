@@ -5,6 +5,8 @@ import system
 import ./reports { Outcome, Results, TestName }
 import ./xml_tags { Element }
 
+pub data Parsed { results: Results, is_timestamped: Bool }
+
 pub type InvalidReport { pub reason: Text }
 
 // Stands for a failure that belongs to no test, such as a build error. It never passes, so it can't
@@ -26,9 +28,14 @@ type Scope {
   listed_failures: i128 = 0,    // by the elements inside it
 }
 
-type Reader { scopes: List<Scope> = [], results: Results = Results(), has_root: Bool = false }
+type Reader {
+  scopes: List<Scope> = [],
+  results: Results = Results(),
+  has_root: Bool = false,
+  is_timestamped: Bool = false,
+}
 
-pub fn parse(contents: [u8]) -> Results {
+pub fn parse(contents: [u8]) -> Parsed {
   var reader = Reader {}
 
   // A report needn't be UTF-8. This gives each other byte a character of its own, so that different
@@ -41,7 +48,7 @@ pub fn parse(contents: [u8]) -> Results {
   }
 
   if not reader.has_root { fail InvalidReport { reason: "it's empty" } }
-  reader.results
+  Parsed { results: reader.results, is_timestamped: reader.is_timestamped }
 }
 
 fn Reader.open(edit self, element: Element) {
@@ -51,6 +58,7 @@ fn Reader.open(edit self, element: Element) {
   }
 
   if scope.kind != :other { scope.origin = @origin_of(element) }
+  if scope.kind == :suite and element.attribute("timestamp") != "" { @is_timestamped = true }
   @has_root = true
   @scopes.push(scope)
 }

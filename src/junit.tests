@@ -1,9 +1,12 @@
 import tasks
 
-fn listing(xml: [u8]) -> List<Text> { parse(xml).map((name, outcome) => "{name}: {outcome.name}") }
+fn listing(xml: [u8]) -> List<Text> {
+  parse(xml).results.map((name, outcome) => "{name}: {outcome.name}")
+}
 
 fn outcome_with(children: Str, attributes: Str = "") -> Outcome {
-  results = parse("<testsuite><testcase name='t' {attributes}>{children}</testcase></testsuite>")
+  results =
+    parse("<testsuite><testcase name='t' {attributes}>{children}</testcase></testsuite>").results
   expect results.size == 1
   results["t"]
 }
@@ -72,7 +75,7 @@ test "namesakes are one test only if their packages and relative files are the s
   first: Nesting,
   second: Nesting,
 ) {
-  expect (parse(report_from(first)).keys() == parse(report_from(second)).keys())
+  expect (listing(report_from(first)) == listing(report_from(second)))
     == (package_and_file(first) == package_and_file(second))
 }
 
@@ -169,7 +172,8 @@ test "a suite fails by itself exactly when it counts more failures than it lists
   said = [each(Statement.all), each(Statement.all)]
   (root, failures, errors) = (each("testsuite", "testsuites"), each(0..3), each(0..2))
   cases = said.map(statement => "<testcase name='t'>{statement.child}</testcase>")
-  results = parse("<{root} failures='{failures}' errors='{errors}'>{cases.join("")}</{root}>")
+  results =
+    parse("<{root} failures='{failures}' errors='{errors}'>{cases.join("")}</{root}>").results
 
   listed = said.count(statement => statement is :retry | :failure)
   expect (results.get(stray_failure) == :failed) == (failures + errors > listed)
@@ -223,6 +227,6 @@ test "a damaged report causes no panic or hang" (position: u16, byte: u8) {
   damaged[Int(position) % damaged.size] = byte
   _ = tasks.isolated(
     limits: tasks.Limits { cpu: :total(1s), memory: 1 << 28 },
-    () => (parse(damaged).size) catch InvalidReport(_) { 0 },
+    () => (parse(damaged).results.size) catch InvalidReport(_) { 0 },
   )
 }

@@ -6,7 +6,7 @@ import ./history { History }
 import ./history_file { UnreadableHistory }
 import ./junit
 import ./policy { Percent, Policy, Positive }
-import ./reports { Report, report_id }
+import ./reports { Fingerprint, Report, Results }
 import ./summary
 
 // Learns from test reports which tests fail at random, and quarantines them.
@@ -53,13 +53,13 @@ fn RecordOptions.policy(self) -> Policy {
   }
 }
 
-fn read_report(file: cli.File, revision: Str) -> Report {
+fn read_report(file: cli.File) -> (Fingerprint, Results) {
   contents = io.read(file.path())
-  results = junit.parse(contents) catch e {
+  parsed = junit.parse(contents) catch e {
     fail Refusal { message: "{file.text()} isn't a JUnit XML report: {e.reason}" }
   }
 
-  Report { id: report_id(revision, contents), results }
+  (Fingerprint(contents, parsed.is_timestamped), parsed.results)
 }
 
 fn record(history_path: Path, files: [cli.File], options: RecordOptions) -> u8 {
@@ -71,16 +71,17 @@ fn record(history_path: Path, files: [cli.File], options: RecordOptions) -> u8 {
   claim if succeeds { io.update returned _ and io.write_stdout returned _ }
 
   revision = options.revision.trim()
-  run = files.map(file => read_report(file, revision))
+  given = files.map(file => read_report(file))
 
   // A runner that broke before its first test mustn't pass the build.
-  if run.all(report => report.results.is_empty()) {
+  if given.all(((_, results)) => results.is_empty()) {
     fail Refusal { message: "the run has no tests" }
   }
 
   var answer: (Text, u8)? = none
   io.update(history_path, saved => {
     var known = if saved is some(contents) { history_file.decode(contents) } else { History() }
+    run = given.map(((report, results)) => Report { id: known.id_of(report, revision), results })
     recorded = known.record(revision, run, options.policy())
     answer = (summary.of_run(known, recorded), recorded.verdict.exit_code)
     history_file.encode(known)

@@ -17,12 +17,21 @@ pub type Results = Map<TestName, Outcome>
 // Reports with the same id are the same report.
 pub data Report { id: u64, results: Results }
 
-// Every id is kept for good, so it's short. Even after ten million reports, the chance that a new
-// one is taken for a repeat is under one in a trillion.
-pub fn report_id(revision: Str, contents: [u8]) -> u64 {
-  digest = sha256.sha256(concat([sha256.sha256(contents), revision]))
-  digest.be64(0) else panic("a digest has 32 bytes")
+// What a report's id is made from. `History.id_of` chooses the id.
+pub type Fingerprint { digest: [u8; 32], pub readonly is_timestamped: Bool }
+
+pub fn Fingerprint.new(contents: [u8], is_timestamped: Bool) -> Fingerprint {
+  Fingerprint { digest: sha256.sha256(contents), is_timestamped }
 }
+
+// Every id is kept for good, so it's short. Even after ten million reports, the chance that a new
+// one is taken for a repeat is under one in a trillion, for each id that's looked up.
+pub fn Fingerprint.id_on(self, revision: Str) -> u64 {
+  sha256.sha256(concat([@digest, revision])).be64(0) else panic("a digest has 32 bytes")
+}
+
+// An id that belongs to no revision, since none has an empty name.
+pub fn Fingerprint.lasting_id(self) -> u64 { @id_on("") }
 
 // Runs with the same reports have the same id, whatever their order and however often each is
 // given.
@@ -114,12 +123,12 @@ test "a test's outcomes in several reports are combined" {
 
 test "every byte of a report and of its revision goes into its id" {
   (revision, contents) = ("a".repeat(64), "x".repeat(2000))
-  var ids = Set.of([report_id(revision, contents)])
+  var ids = Set.of([Fingerprint(contents, false).id_on(revision)])
   for at in 0..revision.size {
-    expect ids.add(report_id("{revision[..at]}b{revision[at + 1..]}", contents))
+    expect ids.add(Fingerprint(contents, false).id_on("{revision[..at]}b{revision[at + 1..]}"))
   }
 
   for at in 0..contents.size {
-    expect ids.add(report_id(revision, "{contents[..at]}y{contents[at + 1..]}"))
+    expect ids.add(Fingerprint("{contents[..at]}y{contents[at + 1..]}", false).id_on(revision))
   }
 }
