@@ -598,3 +598,49 @@ test "a timestamped report that an earlier release counted doesn't count again" 
     }
   })
 }
+
+test "a test with an unknown outcome refuses the run, and leaves the history as it was"
+    with scenarios {
+  with_tool(() => {
+    write_file(
+      "odd.xml",
+      """
+        <testsuite name="cart">
+          <testcase name="adds"/>
+          <testcase name="pays" status="crashed"/>
+        </testsuite>
+        """,
+    )
+
+    expect run_command("record -r a PM").exit_code == 1
+    before = read_file_bytes(".flaky-history")
+    expect run_command("record -r c PP odd.xml")
+      == refused(`odd.xml has the unknown outcome "crashed" for cart > pays`)
+    expect read_file_bytes(".flaky-history") == before
+  })
+}
+
+test "an unknown outcome gives way to the test's other marks" with scenarios {
+  with_tool(() => {
+    write_file(
+      "words.xml",
+      """
+        <testsuite name="cart">
+          <testcase name="adds" status="run"/>
+          <testcase name="pays" status="panicked"><failure/></testcase>
+          <testcase name="ships" status="untested"><skipped/></testcase>
+          <testcase name="taxes" result="IGNORED"/>
+        </testsuite>
+        """,
+    )
+
+    expect run_command("record -r a words.xml") == printed(1, """
+      FAILED: 1 passed, 1 failed, 2 skipped
+
+      Failed outside quarantine:
+        cart > pays
+
+      Quarantine is empty.
+      """)
+  })
+}
