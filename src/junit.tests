@@ -168,6 +168,51 @@ test "the worst that's said of a test stands, in one listing or in several" {
   expect listing("<testsuite>{cases.join("")}</testsuite>") == ["t: {expected.name}"]
 }
 
+const skip_words = ["skip", "skipped", "notrun", "disabled", "ignored", "pending", "suppressed"]
+const failure_words = ["fail", "failed", "failure", "error", "errored", "timeout"]
+
+// The README's rule for one testcase. None means that its report is refused.
+fn stated_outcome(words: [Text], statement: Statement) -> Outcome? {
+  said = words.map(word => word.lower_ascii())
+  if statement == :failure or said.any(word => failure_words.has(word)) { return :failed }
+  if statement == :retry { return :mixed }
+  if statement == :skip or said.any(word => skip_words.has(word)) { return :skipped }
+  if said.all(word => pass_words.has(word)) { :passed } else { none }
+}
+
+fn expect_stated_outcome(status: Str, result: Str, statement: Statement) {
+  attributes = "status='{escaped(status)}' result='{escaped(result)}'"
+  outcome: Outcome? = outcome_with(statement.child, attributes) catch _ { none }
+  expect outcome == stated_outcome([status, result], statement)
+}
+
+test "each known word has its meaning, beside any other and in either case" {
+  words = pass_words[..] + skip_words + failure_words + ["crashed", " ok", "skipping"]
+  statement = each(Statement.all)
+  for status in words {
+    for result in words {
+      expect_stated_outcome(status, result.upper_ascii(), statement)
+      expect_stated_outcome(status.upper_ascii(), result, statement)
+    }
+  }
+}
+
+test "no word is accepted as a test's only outcome, unless it's a known one" (
+  word: Text,
+  statement: Statement,
+) {
+  for other in ["", "run", "pending", "failed", word] {
+    expect_stated_outcome(word, other, statement)
+    expect_stated_outcome(other, word, statement)
+  }
+}
+
+test "what's said outside a testcase doesn't excuse its unknown word" {
+  other = "<testcase name='t'>{each(Statement.all).child}</testcase>{each(Statement.all).child}"
+  odd = "<testcase name='t' status='crashed'><system-out/></testcase>"
+  for cases in [other + odd, odd + other] { expect parse("<testsuite>{cases}</testsuite>") fails }
+}
+
 test "a suite fails by itself exactly when it counts more failures than it lists" {
   said = [each(Statement.all), each(Statement.all)]
   (root, failures, errors) = (each("testsuite", "testsuites"), each(0..3), each(0..2))
