@@ -12,9 +12,6 @@
 - **Is a name that's listed twice in one file a retry?** Taken as no, and the worst outcome stands.
   They may be two tests with one name, of which one has only ever failed. So retries that are
   written that way are never evidence.
-- **What does an unknown `status` or `result` mean?** Taken as a skip, so it's never a pass. If it
-  meant a failure, and the report has no other sign of that, the build passes. Refusing the report
-  would be safer, but would stop every build of a runner that has its own word for a pass.
 - **Do new reports count when they're given beside a repeated outage?** Taken as yes, unless they're
   an outage by themselves, though the command exits with 3. Ignoring them would let a report that's
   read twice change the counts. But a small shard of a real outage can then be evidence.
@@ -45,6 +42,7 @@
 10. A run adds at most 1 to a streak, and a new failure outside an outage ends it.
 11. A run with no outage and no failure outside quarantine passes.
 12. Repeating a command, with no other in between, repeats its verdict.
+13. A build never passes with a test whose only outcome is an unknown word.
 
 ## Other rules
 - The files of one command are one run. A pass in one file and a failure in another are evidence, so
@@ -70,11 +68,7 @@
   in a name as plain text.
 - `testsuites` can give its tests a `package` or a `file`, though its name is left out. A relative
   `file` is compared as text, so `./a.js` isn't `a.js`.
-- An `error` is a failure, and a failure outweighs a skip. A test's `status` and `result`
-  attributes count too, in upper or lower case:
-  - `run`, `completed`, `pass`, `passed`, `success`, `successful` and `ok` allow a pass.
-  - `fail`, `failed`, `failure`, `error`, `errored` and `timeout` are failures.
-  - Any other word is a skip.
+- An `error` is a failure, and a failure outweighs a skip.
 - A suite with an error of its own, or that counts more failures than it lists, fails the build as
   "(failure outside any test)", after its package, file and suites.
 - A run with no tests, or with any report that can't be read, is refused whole.

@@ -13,7 +13,7 @@ In CI, run all of your tests, including those in quarantine, and let the exit co
 |-|-|
 | 0 | The build passes: nothing failed outside quarantine. |
 | 1 | The build fails. |
-| 2 | An error, such as a report that's cut short or a damaged history. It's safe to run again. |
+| 2 | An error, such as a report that's cut short, an unknown outcome or a damaged history. It's safe to run again. |
 | 3 | An outage: nearly everything failed. |
 
 ## Try it
@@ -94,6 +94,21 @@ own name, as in `shop > web/Button.test.js > Button > renders`.
 Namesakes that none of this tells apart are still one test, and one's passes can put the other in
 quarantine. Give their modules separate histories.
 
+## Outcomes
+
+A test's outcome is the worst of what its children say, such as `<failure>`, `<flakyFailure>` or
+`<skipped>`, and of the words in its `status` and `result`, in upper or lower case:
+
+| Outcome | Words |
+|-|-|
+| A pass | `run`, `completed`, `pass`, `passed`, `success`, `successful`, `ok`, or no word |
+| A failure | `fail`, `failed`, `failure`, `error`, `errored`, `timeout` |
+| A skip | `skip`, `skipped`, `notrun`, `disabled`, `ignored`, `pending`, `suppressed` |
+
+Any other word refuses the whole run with exit code 2, naming the report and the word, and leaves
+the history untouched. But if that same `testcase` is otherwise marked as failed, retried or
+skipped, that mark stands.
+
 ## What's proved
 
 These are proved of the code that takes reports, once they're parsed and hashed, and updates the
@@ -139,8 +154,8 @@ decodes to the same history.
 ## What's only tested
 
 - Reading the command line, and passing its command, options and files to the code above.
-- Reading XML, which includes naming each test and telling whether it passed. Of that, it's only
-  proved that the worse of two outcomes hides no failure.
+- Reading XML, which includes naming each test, telling whether it passed and refusing an unknown
+  word. Of that, it's only proved that the worse of two outcomes hides no failure.
 - Telling that two reports have the same bytes, which goes by a hash, finding a timestamp, and
   recording each report under the id that was chosen for it.
 - What's printed, and that the tests found by one run queue by name.

@@ -9,6 +9,9 @@ pub data Parsed { results: Results, is_timestamped: Bool }
 
 pub type InvalidReport { pub reason: Text }
 
+// These words may mean that the test failed, and nothing else says that it didn't pass.
+pub data UnknownOutcome { name: TestName, words: List<Text> }
+
 // Stands for a failure that belongs to no test, such as a build error. It never passes, so it can't
 // be quarantined.
 const stray_failure = "(failure outside any test)"
@@ -22,10 +25,11 @@ type Origin { package: Text = "", file: Text = "" }
 type Scope {
   kind: Kind,
   origin: Origin = Origin {},
-  names: List<Text> = [],       // what it adds to a test's full name
-  outcome: Outcome = :passed,   // the worst that it or its children state
-  declared_failures: i128 = 0,  // by its attributes
-  listed_failures: i128 = 0,    // by the elements inside it
+  names: List<Text> = [],          // what it adds to a test's full name
+  outcome: Outcome = :passed,      // the worst that it or its children state
+  unknown_words: List<Text> = [],  // in a test's status or result
+  declared_failures: i128 = 0,     // by its attributes
+  listed_failures: i128 = 0,       // by the elements inside it
 }
 
 type Reader {
@@ -76,10 +80,18 @@ fn Reader.origin_of(self, element: Element) -> Origin {
 
 fn Reader.close(edit self) {
   scope = @scopes.pop() else panic("only an open element is closed")
-  if scope.kind == :test_case { @add_result(scope.origin, scope.names, scope.outcome) }
+  if scope.kind == :test_case {
+    name = @name_of(scope.origin, scope.names)
+    if scope.outcome == :passed and not scope.unknown_words.is_empty() {
+      fail UnknownOutcome { name, words: scope.unknown_words }
+    }
+
+    @add_result(name, scope.outcome)
+  }
+
   if scope.kind == :suite
       and (scope.outcome.has_failure or scope.declared_failures > scope.listed_failures) {
-    @add_result(scope.origin, scope.names + [stray_failure], :failed)
+    @add_result(@name_of(scope.origin, scope.names + [stray_failure]), :failed)
   }
 
   if edit @scopes.last() is some(parent) {
@@ -88,9 +100,12 @@ fn Reader.close(edit self) {
   }
 }
 
-fn Reader.add_result(edit self, origin: Origin, names: [Text], outcome: Outcome) {
-  name = full_name(origin.names() + @scopes.flat_map(scope => copy scope.names) + names)
+fn Reader.add_result(edit self, name: TestName, outcome: Outcome) {
   @results[name] = worse(@results.get(name) else outcome, outcome)
+}
+
+fn Reader.name_of(self, origin: Origin, names: [Text]) -> TestName {
+  full_name(origin.names() + @scopes.flat_map(scope => copy scope.names) + names)
 }
 
 // An absolute path is left out, since it changes between builds.
@@ -108,11 +123,7 @@ fn scope_of(element: Element) -> Scope {
       names: [element.attribute("name")],
       declared_failures: declared_failures(element),
     }
-    "testcase" => Scope {
-      ..scope_stating(outcome_of_attributes(element)),
-      kind: :test_case,
-      names: [element.attribute("classname"), element.attribute("name")],
-    }
+    "testcase" => test_scope(element)
     else => scope_stating(outcome_of_child(element.name))
   }
 }
@@ -121,20 +132,31 @@ fn scope_stating(outcome: Outcome) -> Scope {
   Scope { kind: :other, outcome, declared_failures: if outcome.has_failure { 1 } else { 0 } }
 }
 
-fn outcome_of_attributes(test_case: Element) -> Outcome {
-  worse(
-    outcome_of_word(test_case.attribute("status").lower_ascii()),
-    outcome_of_word(test_case.attribute("result").lower_ascii()),
-  )
+fn test_scope(test_case: Element) -> Scope {
+  var outcome = Outcome.passed, unknown_words = List<Text>()
+  for attribute in ["status", "result"] {
+    word = test_case.attribute(attribute)
+    match outcome_of_word(word.lower_ascii()) {
+      some(stated) => outcome = worse(outcome, stated)
+      none => unknown_words.push(word)
+    }
+  }
+
+  Scope {
+    ..scope_stating(outcome),
+    kind: :test_case,
+    names: [test_case.attribute("classname"), test_case.attribute("name")],
+    unknown_words,
+  }
 }
 
-// Runners have many words for a test that didn't finish, such as "notrun" and "pending". So a word
-// that isn't known here counts neither for nor against the test.
-table outcome_of_word(word: Str) -> Outcome {
-  "" or "run" or "completed" => :passed
+table outcome_of_word(word: Str) -> Outcome? {
+  "" or "run" or "completed"             => :passed
   "pass" or "passed" or "success" or "successful" or "ok" => :passed
   "fail" or "failed" or "failure" or "error" or "errored" or "timeout" => :failed
-  else                       => :skipped
+  "skip" or "skipped" or "notrun" or "disabled" => :skipped
+  "ignored" or "pending" or "suppressed" => :skipped
+  else                                   => none
 }
 
 table outcome_of_child(name: Str) -> Outcome {

@@ -127,9 +127,11 @@ const pass_words = ["", "run", "completed", "pass", "passed", "success", "succes
 test "a test passes only if each attribute about its outcome says so" (other: Text) {
   words = pass_words.map(word => "{word}") + ["skipped", "pending", "failure", other]
   (status, result) = (words[each(0..words.size)], words[each(0..words.size)])
-  outcome = outcome_with("", "status='{escaped(status)}' result='{escaped(result)}'")
-  expect outcome.has_pass == [status, result].all(word => pass_words.has(word.lower_ascii()))
-  expect outcome.has_failure or not [status, result].has("failure")
+  attributes = "status='{escaped(status)}' result='{escaped(result)}'"
+  outcome: Outcome? = outcome_with("", attributes) catch UnknownOutcome(_) { none }
+  expect (outcome is some(:passed | :mixed))
+    == [status, result].all(word => pass_words.has(word.lower_ascii()))
+  expect outcome is some(:failed | :mixed) or not [status, result].has("failure")
 }
 
 test "a failure outweighs whatever else is said of a test" {
@@ -182,7 +184,7 @@ fn stated_outcome(words: [Text], statement: Statement) -> Outcome? {
 
 fn expect_stated_outcome(status: Str, result: Str, statement: Statement) {
   attributes = "status='{escaped(status)}' result='{escaped(result)}'"
-  outcome: Outcome? = outcome_with(statement.child, attributes) catch _ { none }
+  outcome: Outcome? = outcome_with(statement.child, attributes) catch UnknownOutcome(_) { none }
   expect outcome == stated_outcome([status, result], statement)
 }
 
@@ -210,7 +212,12 @@ test "no word is accepted as a test's only outcome, unless it's a known one" (
 test "what's said outside a testcase doesn't excuse its unknown word" {
   other = "<testcase name='t'>{each(Statement.all).child}</testcase>{each(Statement.all).child}"
   odd = "<testcase name='t' status='crashed'><system-out/></testcase>"
-  for cases in [other + odd, odd + other] { expect parse("<testsuite>{cases}</testsuite>") fails }
+  for cases in [other + odd, odd + other] {
+    expect parse("<testsuite>{cases}</testsuite>") fails UnknownOutcome {
+      name: "t",
+      words: ["crashed"],
+    }
+  }
 }
 
 test "a suite fails by itself exactly when it counts more failures than it lists" {

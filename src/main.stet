@@ -4,7 +4,7 @@ import io
 import system
 import ./history { History }
 import ./history_file { UnreadableHistory }
-import ./junit
+import ./junit { InvalidReport, UnknownOutcome }
 import ./policy { Percent, Policy, Positive }
 import ./reports { Fingerprint, Report, Results }
 import ./summary
@@ -56,7 +56,15 @@ fn RecordOptions.policy(self) -> Policy {
 fn read_report(file: cli.File) -> (Fingerprint, Results) {
   contents = io.read(file.path())
   parsed = junit.parse(contents) catch e {
-    fail Refusal { message: "{file.text()} isn't a JUnit XML report: {e.reason}" }
+    problem = match e {
+      InvalidReport(invalid) => "isn't a JUnit XML report: {invalid.reason}"
+      UnknownOutcome(unknown) => {
+        words = unknown.words.map(word => "\"{word}\"").join(" and ")
+        "has the unknown outcome {words} for {unknown.name}"
+      }
+    }
+
+    fail Refusal { message: "{file.text()} {problem}" }
   }
 
   (Fingerprint(contents, parsed.is_timestamped), parsed.results)
