@@ -5,25 +5,6 @@
   same?** Taken as yes, since the name is all that's printed, or given to `forget`. It happens when
   parts are merged or missing: suite `cart` in package `cart` is named like suite `cart` in no
   package, and package `x` like file `x`. Rule 1 doesn't tell such tests apart.
-- **Does the run that puts a test in quarantine still fail on it?** Taken as no. The verdict goes by
-  the quarantine list that's printed with it, so repeating the command repeats the verdict.
-- **Can a revision be evidence again after a release?** Taken as yes. A release clears a test's
-  failures but not its passes, so a new failure on an old revision is new evidence.
-- **Is a name that's listed twice in one file a retry?** Taken as no, and the worst outcome stands.
-  They may be two tests with one name, of which one has only ever failed. So retries that are
-  written that way are never evidence.
-- **Do new reports count when they're given beside a repeated outage?** Taken as yes, unless they're
-  an outage by themselves, though the command exits with 3. Ignoring them would let a report that's
-  read twice change the counts. But a small shard of a real outage can then be evidence.
-- **Does each retry's failure count among those that a suite lists?** Taken as yes, since a runner
-  may count every attempt. With one that doesn't, a quarantined test's retries can hide an error
-  that the suite counts but doesn't list, and the build passes.
-- **Does a quarantined test that breaks for good stay in quarantine?** Taken as yes, since the
-  spec's only way out is clean runs. Its failures pass the build until someone runs `forget`.
-- **Should a run whose tests were all skipped pass?** Taken as yes, since nothing failed, though a
-  run with no tests is refused.
-- **May old revisions be dropped to keep the history compact?** Taken as no, since a rerun of one
-  can still be evidence. So it keeps growing if each revision runs only some of the tests.
 
 ## Rules that must always hold
 1. A test that has only ever failed is never called flaky, whatever its namesakes in other packages
@@ -33,8 +14,8 @@
 3. Skipped tests add nothing to a clean streak.
 4. Any failure outside quarantine fails the build.
 5. The quarantine never holds more tests than the cap.
-6. New reports that are an outage count neither for nor against any test. No outage passes the
-   build.
+6. The reports of an outage never count for or against any test, even when they're given again. No
+   outage passes the build.
 7. A flaky test earns its way back after enough clean runs in a row, and no sooner.
 8. Only flaky tests are quarantined, and none waits while a place is free.
 9. A test becomes flaky when new evidence brings it to `--evidence`, and no sooner. A revision is
@@ -51,17 +32,29 @@
 - Only a run's new reports are learned from, and only they decide whether to ignore it as an outage.
   The verdict also covers the repeated ones, by today's quarantine. If an outage is only in the new
   reports, or needs the repeated ones, the output says so.
+- New reports beside a repeated outage still count, because a repeat must change nothing. The
+  command may exit with 3, but they aren't the outage's reports unless they're one by themselves. So
+  a small shard of a real outage can be evidence.
 - If a command's new reports are an outage, but not all of its reports together, that same set of
   reports is an outage from then on, in any order and with any options. Any other set is judged
   afresh.
 - A pass that gives new evidence isn't a clean run, and sets the streak to 0. Other passes on one
   revision each count.
+- The verdict goes by the quarantine list that's printed with it, so the run that puts a test in
+  quarantine doesn't fail on it.
+- A release clears a test's failures but not its passes, so a new failure on an old revision is new
+  evidence.
+- Old revisions are never dropped, since a rerun of one can still be evidence.
+- A quarantined test that breaks for good stays in quarantine, and its failures pass the build until
+  someone runs `forget`.
 - Evidence doesn't expire until a release. A new `--evidence` applies from a test's next evidence.
 - A test that's waiting for a place can earn its way back too. Tests found in one run queue by name.
 - A new `--cap` applies at once, even with an outage or a repeated report. A lower one sends the
   latest tests back to wait.
 - A test that passed on a retry (`flakyFailure`, `flakyError`) both failed and passed. That's
   evidence, counts toward an outage, and fails the build outside quarantine.
+- A name that's listed twice in one file isn't a retry, and the worst outcome stands. So retries that
+  are written that way are never evidence.
 - In a name, control characters are written as `\u000a`. Reports are read as UTF-8, and any other
   byte, such as E9, is written as `\u10fee9`.
 - Tests with the same full name are one test, even in different reports, or if ` > ` or `\u000a` is
@@ -70,7 +63,9 @@
   `file` is compared as text, so `./a.js` isn't `a.js`.
 - An `error` is a failure, and a failure outweighs a skip.
 - A suite with an error of its own, or that counts more failures than it lists, fails the build as
-  "(failure outside any test)", after its package, file and suites.
-- A run with no tests, or with any report that can't be read, is refused whole.
+  "(failure outside any test)", after its package, file and suites. Each retry's failure counts
+  among those that it lists.
+- A run with no tests, or with any report that can't be read, is refused whole. One whose tests
+  were all skipped passes.
 - Revisions are compared as text, without spaces around them, so a short hash isn't the long one.
 - Only `record` creates a history, and one that can't be read is never replaced.

@@ -109,6 +109,10 @@ Any other word refuses the whole run with exit code 2, naming the report and the
 the history untouched. But if that same `testcase` is otherwise marked as failed, retried or
 skipped, that mark stands.
 
+A suite that counts more failures and errors than it lists fails the build. But each failed retry is
+taken as one that it lists. So if your runner doesn't count retries, **a quarantined test's retries
+can hide an error that its suite counts but doesn't list,** and the build passes.
+
 ## What's proved
 
 These are proved of the code that takes reports, once they're parsed and hashed, and updates the
@@ -144,7 +148,8 @@ and reports with the same id to be one report.
 - Any failure outside quarantine fails the build. A run with no such failure and no outage passes.
 - A run is an outage exactly when its new reports meet both thresholds, or all of its reports
   together do, or it repeats a run that was an outage by its new reports alone.
-- An outage never passes the build, and new reports that are one change no test's record.
+- An outage never passes the build, and new reports that are one change no test's record. Nor do
+  they when they're given again: a test that only they ran stays as it was.
 - `record` exits with the verdict's code once it has saved and printed without an error, and with 2
   if it meets one.
 

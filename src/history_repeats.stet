@@ -48,3 +48,51 @@ pub fn counts_timestamped_report_once(
   is_repeat = history.report_ids.has(history.id_of(report, next_revision))
   proof_only(if report.is_timestamped and is_counted { is_repeat } else { true })
 }
+
+// The reports of an outage never count for or against a test, even when they're given again, on any
+// revision and with any options. Only the other reports beside them can change its record.
+pub fn never_counts_an_outage(
+  take history: History,
+  revision: Str,
+  outage: [Report],
+  policy: Policy,
+  next_revision: Str,
+  next_run: [Report],
+  next_policy: Policy,
+  name: TestName,
+) -> ProofOnly<Bool> {
+  claim result
+
+  spec before = history
+  was_outage = is_outage(history.new_results(outage), policy)
+  _ = history.record(revision, outage, policy)
+  spec between = history
+  prove if was_outage { identical(between.record_of(name), before.record_of(name)) }
+
+  spec is_only_in_outage = every report in next_run {
+    outcome_in(report.results, name) == :skipped or run_id(outage).has(report.id)
+  }
+
+  prove if is_only_in_outage {
+    every report in next_run {
+      outcome_in(report.results, name) == :skipped or between.has_read(report)
+    }
+  }
+
+  proof repeats_say_nothing(between, next_run, name)
+  _ = history.record(next_revision, next_run, next_policy)
+  prove if is_only_in_outage { identical(history.record_of(name), between.record_of(name)) }
+
+  proof_only(
+    not (was_outage and is_only_in_outage)
+      or identical(history.record_of(name), before.record_of(name))
+  )
+}
+
+proof fn repeats_say_nothing(history: History, run: [Report], name: TestName) {
+  claim if every report in run {
+    outcome_in(report.results, name) == :skipped or history.has_read(report)
+  } {
+    outcome_in(history.new_results(run), name) == :skipped
+  }
+}

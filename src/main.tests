@@ -644,3 +644,15 @@ test "an unknown outcome gives way to the test's other marks" with scenarios {
       """)
   })
 }
+
+test "a shard of an outage counts for nothing when it comes back from a cache" with scenarios {
+  with_tool(() => {
+    for name in ["M@1", "SFF@1"] { write_file(name, junit_of(name)) }
+    expect run_command("record -r a --evidence 1 M@1 SFF@1").exit_code == 3
+    for revision in ["a", "b"] {
+      expect run_command("record -r {revision} --evidence 1 M@1 PP").exit_code == 1
+    }
+
+    expect run_command("status") == printed(0, "2 tests, 3 runs, 1 outage\n\nQuarantine is empty.")
+  })
+}
