@@ -21,11 +21,6 @@ pub fn repeats_its_verdict(
   spec between = history
   prove reports.all(report => between.has_read(report))
   second = history.record(revision, reports, policy)
-  prove identical(history, between)
-  prove second.released.is_empty()
-  prove if first.verdict == :outage { second.verdict == :outage }
-  prove if second.verdict == :outage { first.verdict == :outage }
-  prove second.verdict == first.verdict
   proof_only(
     second.verdict == first.verdict and second.released.is_empty() and identical(history, between)
   )
@@ -67,12 +62,12 @@ pub fn never_counts_an_outage(
   was_outage = is_outage(history.new_results(outage), policy)
   _ = history.record(revision, outage, policy)
   spec between = history
-  prove if was_outage { identical(between.record_of(name), before.record_of(name)) }
 
   spec is_only_in_outage = every report in next_run {
     outcome_in(report.results, name) == :skipped or run_id(outage).has(report.id)
   }
 
+  // The outage's reports are now repeats, so the new ones say nothing of this test.
   prove if is_only_in_outage {
     every report in next_run {
       outcome_in(report.results, name) == :skipped or between.has_read(report)
@@ -81,7 +76,6 @@ pub fn never_counts_an_outage(
 
   proof repeats_say_nothing(between, next_run, name)
   _ = history.record(next_revision, next_run, next_policy)
-  prove if is_only_in_outage { identical(history.record_of(name), between.record_of(name)) }
 
   proof_only(
     not (was_outage and is_only_in_outage)
