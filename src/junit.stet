@@ -105,13 +105,19 @@ fn Reader.add_result(edit self, name: TestName, outcome: Outcome) {
 }
 
 fn Reader.name_of(self, origin: Origin, names: [Text]) -> TestName {
-  full_name(origin.names() + @scopes.flat_map(scope => copy scope.names) + names)
+  var parts: List<Str> = [origin.package, origin.relative_file()]
+  for scope in @scopes {
+    for name in scope.names { parts.push(name) }
+  }
+
+  for name in names { parts.push(name) }
+  full_name(parts)
 }
 
 // An absolute path is left out, since it changes between builds.
-fn Origin.names(self) -> List<Text> {
+fn Origin.relative_file(self) -> Str {
   is_absolute = @file.bytes is ['/' | '\\', ..] | ['a'..='z' | 'A'..='Z', ':', ..]
-  if is_absolute { [@package] } else { [@package, @file] }
+  if is_absolute { "" } else { @file }
 }
 
 fn scope_of(element: Element) -> Scope {
@@ -194,7 +200,7 @@ fn read_count(suite: Element, attribute: Str) -> u64 {
 
 // A class that's named after its suite appears once. Control characters and bytes that aren't UTF-8
 // are spelled out, so that a name is safe to print, and can be typed.
-fn full_name(parts: [Text]) -> TestName {
+fn full_name(parts: [Str]) -> TestName {
   var names = parts[..parts.size - 1].filter(part => not part.is_empty())
   names.dedup()
   names.push(parts[parts.size - 1])

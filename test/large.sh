@@ -33,3 +33,13 @@ grep -qx 'Quarantine (99999 of 100000):' out
 "$PROGRAM" record -r 6 --clean-runs 1 pass.xml > out
 grep -qx 'Quarantine is empty.' out
 test "$(grep -c '^  large > ' out)" = 99999
+
+# The same suite with a package, a file and a timestamp has new names, and counts once.
+sed '1s/>/ package="shop" file="all.js" timestamp="10:00">/' half.xml > cached.xml
+for revision in 7 8; do
+  code=0
+  "$PROGRAM" record -r "$revision" cached.xml > out || code=$?
+  test "$code" = 1
+done
+grep -qx 'Not counted again: 1 report that had already been read.' out
+test "$(grep -c '^  shop > all.js > large > ' out)" = 100000
