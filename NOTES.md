@@ -37,7 +37,8 @@
   a small shard of a real outage can be evidence.
 - If a command's new reports are an outage, but not all of its reports together, that same set of
   reports is an outage from then on, in any order and with any options. Any other set is judged
-  afresh.
+  afresh. So may that set be on another revision, if a release that ignored timestamps read one of
+  its reports on several.
 - A pass that gives new evidence isn't a clean run, and sets the streak to 0. Other passes on one
   revision each count.
 - The verdict goes by the quarantine list that's printed with it, so the run that puts a test in

@@ -68,9 +68,9 @@ same report on every revision, so one that a build cache restores counts once. O
 repeats only on the same revision. That has two limits:
 
 - A cached report without a timestamp counts again on each revision. One retry in it can quarantine
-  a test, and one pass can release it. Leave such reports out of `record`.
+  a test, and one pass can release it.
 - If a runner's timestamp never changes, two real runs that write the same bytes count once. So its
-  tests may never gather enough evidence, or earn their way back. Remove that attribute.
+  tests may never gather enough evidence, or earn their way back.
 
 A history from before timestamps were read still knows its reports. Each new timestamped report is
 looked up under each of those early revisions, which adds about 2 seconds for 2,000 reports and
@@ -132,7 +132,8 @@ and reports with the same id to be one report.
 - Recording the same reports twice in a row, with the same options, gives the same verdict. The
   second time releases nothing and leaves the history as it was.
 - Once a timestamped report has been counted, it's a repeat on every revision. So is one that was
-  read on an early revision that the history names. Any other report goes by its revision too.
+  read on an early revision that the history names. A report with no timestamp is only looked up on
+  the revision that's given.
 
 **Streaks and release**
 - A run adds at most 1 to a streak, and nothing for a test that didn't pass, such as a skipped one.
@@ -165,7 +166,7 @@ decodes to the same history.
   recording each report under the id that was chosen for it.
 - What's printed, and that the tests found by one run queue by name.
 - Saving the right history, through crashes, power cuts and runs at the same time, and reading one
-  that the first release saved.
+  that an earlier release saved.
 
 Long series of commands are compared with a plain model.
 

@@ -216,6 +216,8 @@ pub fn History.record(edit self, revision: Str, reports: [Report], policy: Polic
 
   // A revision keeps its number.
   claim every known in was.revisions { @revisions.position(known) == was.revisions.position(known) }
+
+  // The early revisions stay early, and no others join them.
   claim @revisions.size - @later_revisions == was.revisions.size - was.later_revisions
 
   // Reading a report twice changes no count.
