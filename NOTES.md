@@ -1,14 +1,16 @@
 # Notes
 
 ## Open questions
-- **Are namesakes one test if their packages or files differ, but their full names come out the
-  same?** Taken as yes, since the name is all that's printed, or given to `forget`. It happens when
-  parts are merged or missing: suite `cart` in package `cart` is named like suite `cart` in no
-  package, and package `x` like file `x`. Rule 1 doesn't tell such tests apart.
+- **Is a failure from before a test's release still "on record", for strikes?** Taken as no, since
+  a release clears a test's failures. So failing again on such a revision, where it has never
+  passed, is a strike.
+- **May a broken test that fails and then passes on a retry pass that build?** Taken as yes, if it
+  gets a place. The pass makes it flaky again in that run, so rule 14 no longer covers it, and the
+  verdict goes by the quarantine list that's printed with it.
 
 ## Rules that must always hold
 1. A test that has only ever failed is never called flaky, whatever its namesakes in other packages
-   or relative files do.
+   or relative files do, unless their full names come out the same.
 2. Reading a report twice changes no count. A timestamped report counts once, on however many
    revisions it's recorded.
 3. Skipped tests add nothing to a clean streak.
@@ -18,12 +20,18 @@
    outage passes the build.
 7. A flaky test earns its way back after enough clean runs in a row, and no sooner.
 8. Only flaky tests are quarantined, and none waits while a place is free.
-9. A test becomes flaky when new evidence brings it to `--evidence`, and no sooner. A revision is
+9. A test becomes flaky when new evidence brings it to `--evidence`, when it relapses, or when it
+   passes while it's broken, and no sooner. The same run may break or release it. A revision is
    evidence only once between releases.
 10. A run adds at most 1 to a streak, and a new failure outside an outage ends it.
 11. A run with no outage and no failure outside quarantine passes.
 12. Repeating a command, with no other in between, repeats its verdict.
 13. A build never passes with a test whose only outcome is an unknown word.
+14. A broken test's failure never passes the build, and only a pass or `forget` ends its being
+    broken.
+15. A test relapses only by both passing and failing on one revision, never by failures alone.
+16. A test that has relapsed is released when it completes its longer streak, and no sooner.
+17. Skips, outages and repeated reports change no probation, relapse or strike.
 
 ## Other rules
 - The files of one command are one run. A pass in one file and a failure in another are evidence, so
@@ -44,10 +52,14 @@
 - The verdict goes by the quarantine list that's printed with it, so the run that puts a test in
   quarantine doesn't fail on it.
 - A release clears a test's failures but not its passes, so a new failure on an old revision is new
-  evidence.
+  evidence, and during probation a relapse.
 - Old revisions are never dropped, since a rerun of one can still be evidence.
-- A quarantined test that breaks for good stays in quarantine, and its failures pass the build until
-  someone runs `forget`.
+- A broken test still gathers strikes and evidence.
+- One failure can be a relapse and break the test, which is then listed under both. One pass can
+  release a broken test, if a streak of 1 is enough.
+- A new `--broken-after` applies from a test's next failure, even one that's no strike. A new
+  `--clean-runs` or `--probation` applies from its next clean run. But a streak is printed against
+  the last `--clean-runs`, even if that came with an outage or a repeated report.
 - Evidence doesn't expire until a release. A new `--evidence` applies from a test's next evidence.
 - A test that's waiting for a place can earn its way back too. Tests found in one run queue by name.
 - A new `--cap` applies at once, even with an outage or a repeated report. A lower one sends the
@@ -55,11 +67,12 @@
 - A test that passed on a retry (`flakyFailure`, `flakyError`) both failed and passed. That's
   evidence, counts toward an outage, and fails the build outside quarantine.
 - A name that's listed twice in one file isn't a retry, and the worst outcome stands. So retries that
-  are written that way are never evidence.
+  are written that way are never evidence, and clear no strikes.
 - In a name, control characters are written as `\u000a`. Reports are read as UTF-8, and any other
   byte, such as E9, is written as `\u10fee9`.
-- Tests with the same full name are one test, even in different reports, or if ` > ` or `\u000a` is
-  in a name as plain text.
+- Tests whose full names come out the same are one test, even in different reports, or if ` > ` or
+  `\u000a` is in a name as plain text. Their packages or files may differ too: suite `cart` in
+  package `cart` is named like suite `cart` in no package, and package `x` like file `x`.
 - `testsuites` can give its tests a `package` or a `file`, though its name is left out. A relative
   `file` is compared as text, so `./a.js` isn't `a.js`.
 - An `error` is a failure, and a failure outweighs a skip.
