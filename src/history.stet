@@ -68,6 +68,8 @@ pub spec fn History.is_flaky(self, name: TestName) -> Bool {
   @tests.get(name) is some(record) and record.flaky_since is not none
 }
 
+pub spec fn History.is_trusted(self, name: TestName) -> Bool { @record_of(name).is_trusted() }
+
 pub spec fn History.record_of(self, name: TestName) -> TrackRecord { record_in(@tests, name) }
 
 pub spec fn History.evidence(self, name: TestName) -> Int { @record_of(name).flaked_on.size }
@@ -76,9 +78,10 @@ pub spec fn History.has_exact_evidence(self) -> Bool {
   every name: TestName { @record_of(name).has_exact_evidence() }
 }
 
-// Whether the flaky tests are just those with enough evidence. A new `--evidence` can undo that.
+// Whether the flaky and broken tests are just those with enough evidence. A new `--evidence` can
+// undo that.
 pub spec fn History.agrees_with(self, policy: Policy) -> Bool {
-  every name: TestName { @is_flaky(name) == (@evidence(name) >= policy.evidence) }
+  every name: TestName { @is_trusted(name) == (@evidence(name) < policy.evidence) }
 }
 
 // Whether both tests are flaky, and an earlier run showed the first one to be.
@@ -249,11 +252,11 @@ pub fn History.record(edit self, revision: Str, reports: [Report], policy: Polic
     if fails_in(news, name) and not is_outage(news, policy) { @clean_streak(name) == 0 }
   }
 
-  // A test becomes flaky exactly when new evidence leaves it with enough.
+  // A test stops being trusted exactly when new evidence leaves it with enough.
   claim every name: TestName {
-    if not was.is_flaky(name) {
-      @is_flaky(name)
-        == (@evidence(name) > was.evidence(name) and @evidence(name) >= policy.evidence)
+    if was.is_trusted(name) {
+      @is_trusted(name)
+        != (@evidence(name) > was.evidence(name) and @evidence(name) >= policy.evidence)
     }
   }
 
@@ -261,14 +264,14 @@ pub fn History.record(edit self, revision: Str, reports: [Report], policy: Polic
 
   // The tests that are named as released are just those that were, each once.
   claim every name: TestName {
-    result.released.has(name) == (was.is_flaky(name) and not @is_flaky(name))
+    result.released.has(name) == (not was.is_trusted(name) and @is_trusted(name))
   }
 
   claim result.released.all_distinct(name => name)
 
-  // No flaky test is let go before it has had enough clean runs.
+  // No flaky or broken test is let go before it has had enough clean runs.
   claim every name: TestName {
-    if was.is_flaky(name) and not @is_flaky(name) { @clean_streak(name) >= policy.clean_runs }
+    if not was.is_trusted(name) and @is_trusted(name) { @clean_streak(name) >= policy.clean_runs }
   }
 
   // Any failure outside quarantine fails the build.
@@ -376,7 +379,7 @@ fn learn(
 
   claim every name: TestName {
     result.has(name)
-      == (record_in(old tests, name).is_flaky() and not record_in(tests, name).is_flaky())
+      == (not record_in(old tests, name).is_trusted() and record_in(tests, name).is_trusted())
   }
 
   claim result.all_distinct(name => name)
@@ -394,7 +397,7 @@ fn learn(
 
     invariant every other: TestName {
       released.has(other)
-        == (record_in(old tests, other).is_flaky() and not record_in(tests, other).is_flaky())
+        == (not record_in(old tests, other).is_trusted() and record_in(tests, other).is_trusted())
     }
 
     invariant released.all_distinct(other => other)

@@ -68,3 +68,41 @@ test "a revision is remembered however old it is" {
   history.run("0", "FP")
   expect history.flaky_tests() == ["t0"]
 }
+
+const impatient = Policy { ..strict, broken_after: 1 }
+
+test "a broken test gives up its place at once, and queues again when it passes" {
+  var history = History()
+  history.run("a", "MMP", impatient)
+  expect history.run("b", "FSP", impatient).verdict == :failed
+  expect history.flaky_tests() == ["t1"] and history.quarantine() == ["t1"]
+
+  history.run("c", "PSP", impatient)
+  expect history.flaky_tests() == ["t1", "t0"]
+}
+
+test "a broken test stays broken whatever the options, and through an outage" {
+  var history = History()
+  history.run("a", "MPPP", impatient)
+  history.run("b", "FPPP", impatient)
+  expect history.run("c", "FPPP", Policy { broken_after: 99, evidence: 99 }).verdict == :failed
+  expect history.run("d", "MMMM").verdict == :outage
+  expect history.tests["t0"].is_broken and history.tests["t0"].strikes == 2
+}
+
+test "a lower --broken-after applies from a test's next failure" {
+  var history = History()
+  history.run("a", "MP")
+  history.run("b", "FP")
+  history.run("c", "SP", impatient)
+  expect history.quarantine() == ["t0"]
+  expect history.run("b", "FP", impatient).verdict == :failed
+}
+
+test "a pass mends a broken test in time for its own run" {
+  var history = History()
+  history.run("a", "MMP", impatient)
+  history.run("b", "FFP", impatient)
+  recorded = history.run("c", "MPP", Policy { ..impatient, clean_runs: 1 })
+  expect recorded.verdict == :passed and recorded.released == ["t1"]
+}

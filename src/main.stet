@@ -19,7 +19,7 @@ data Options {
 type Command =
   // add one run's JUnit XML reports, and judge the build
   | record(reports: ReportFiles, RecordOptions)
-  | status              // list the tests that are flaky or under suspicion
+  | status              // list the tests that are flaky, broken or under suspicion
   | forget(name: Text)  // drop a deleted or renamed test, to free its place
 
 type ReportFiles = List<cli.File> where it.size > 0
@@ -33,6 +33,8 @@ data RecordOptions {
   // a test is flaky once it has both passed and failed on N revisions
   evidence: Positive = defaults.evidence,
   clean_runs: Positive = defaults.clean_runs,  // release a test after N passes in a row
+  // a flaky test is broken once it has failed on N revisions in a row
+  broken_after: Positive = defaults.broken_after,
   // in an outage, at least N% of the tests that ran fail
   outage_percent: Percent = defaults.outage_percent,
   outage_failures: Positive = defaults.outage_failures,  // in an outage, at least N tests fail
@@ -48,6 +50,7 @@ fn RecordOptions.policy(self) -> Policy {
     cap: @cap,
     evidence: @evidence,
     clean_runs: @clean_runs,
+    broken_after: @broken_after,
     outage_percent: @outage_percent,
     outage_failures: @outage_failures,
   }

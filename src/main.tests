@@ -65,6 +65,28 @@ test "a flaky test is quarantined, and earns its way back" with scenarios {
   })
 }
 
+test "a flaky test that fails on five revisions in a row is no longer excused" with scenarios {
+  with_tool(() => {
+    for revision in ["a", "b"] { _ = run_command("record -r {revision} PM") }
+    for revision in 1..5 { expect run_command("record -r {revision} PF").exit_code == 0 }
+    expect run_command("record -r 5 PF") == printed(1, """
+      FAILED: 1 passed, 1 failed, 0 skipped
+
+      Failed outside quarantine:
+        t1
+
+      Quarantine is empty.
+
+      Broken, so no longer excused:
+        t1  (failed on 5 revisions in a row)
+      """)
+
+    // The report that was once excused isn't now.
+    expect run_command("record -r 1 PF").exit_code == 1
+    expect run_command("record -r 6 --broken-after {each("0", "-1", "x")} PP").exit_code == 2
+  })
+}
+
 test "a full quarantine excuses no more tests" with scenarios {
   with_tool(() => {
     expect run_command("record -r a --cap 1 --evidence 1 PF FP") == printed(1, """

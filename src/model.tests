@@ -2,7 +2,7 @@
 // log of each test's results, and works everything out from that. A report is a letter for each
 // test, and may have a timestamp, as in samples.tests.
 
-pub const model_options = "--cap 2 --evidence 2 --clean-runs 3 --outage-percent 75"
+pub const model_options = "--cap 2 --evidence 2 --clean-runs 3 --broken-after 2 --outage-percent 75"
 
 const all_tests = [0, 1, 2, 3, 4]
 
@@ -35,6 +35,22 @@ fn streak(log: [Entry]) -> Int {
   if last.failed or evidence(log) > evidence(before) { 0 } else { streak(before) + 1 }
 }
 
+// The revisions on which the test was first seen after its last pass.
+fn strikes(log: [Entry]) -> Int {
+  last_pass = log.find_last_where(entry => entry.passed) else -1
+  on_record = log[..last_pass + 1].filter(entry => entry.passed or entry.failed)
+  Set.of(log[last_pass + 1..].map(entry => entry.revision))
+    .count(revision => not on_record.any(entry => entry.revision == revision))
+}
+
+type Standing = trusted | suspect | flaky | broken
+
+fn standing(log: [Entry]) -> Standing {
+  if evidence(log) == 0 { return :trusted }
+  if evidence(log) < 2 { return :suspect }
+  if strikes(log) < 2 { :flaky } else { :broken }
+}
+
 // A test that a report leaves out is as good as skipped.
 fn letter(report: Str, at: Int) -> u8 { report.cut('@').0.get(at) else 'S' }
 
@@ -51,7 +67,11 @@ fn Model.flaky(self) -> List<Int> {
   var found = List<Int>()
   for run in 1..=@runs {
     for at, log in @logs {
-      if evidence(log.filter(entry => entry.run <= run)) >= 2 { found.push_unique(at) }
+      if standing(log.filter(entry => entry.run <= run)) == :flaky {
+        found.push_unique(at)
+      } else {
+        found.retain(other => other != at)
+      }
     }
   }
 
@@ -78,7 +98,7 @@ pub fn Model.record(edit self, revision: Int, reports: [Text]) -> (Int, List<Tex
 
     edit log = @logs[at]
     if entry.passed or entry.failed { log.push(entry) }
-    if evidence(log) >= 2 and streak(log) >= 3 {
+    if standing(log) == :flaky and streak(log) >= 3 {
       released.push("t{at}")
       for edit earlier in log { earlier.failed = false }
     }
@@ -111,7 +131,12 @@ pub fn Model.status(self) -> Text {
     text.add(@line(at))
   }
 
-  for place, at in all_tests.filter(each => evidence(@logs[each]) == 1) {
+  for place, at in all_tests.filter(each => standing(@logs[each]) == :broken) {
+    if place == 0 { text.add("\nBroken, so no longer excused:\n") }
+    text.add("  t{at}  (failed on {strikes(@logs[at])} revisions in a row)\n")
+  }
+
+  for place, at in all_tests.filter(each => standing(@logs[each]) == :suspect) {
     if place == 0 { text.add("\nUnder suspicion:\n") }
     text.add(@line(at))
   }

@@ -10,6 +10,7 @@ pub fn of_run(history: History, recorded: Recorded) -> Text {
     + section("Failed outside quarantine", failures.filter(name => not quarantine.has(name)))
     + section("Failed in quarantine", failures.filter(name => quarantine.has(name)))
     + flaky_sections(history)
+    + broken_section(history)
     + section("Earned their way back", recorded.released)
 }
 
@@ -21,6 +22,7 @@ pub fn of_history(history: History) -> Text {
 
   "{tests}, {runs}, {outages}\n"
     + flaky_sections(history)
+    + broken_section(history)
     + section("Under suspicion", suspects.map(name => describe(history, name)))
 }
 
@@ -62,6 +64,14 @@ fn flaky_sections(history: History) -> Text {
   }
 
   quarantine + section("Flaky, but waiting for a place in quarantine", lines[held..])
+}
+
+fn broken_section(history: History) -> Text {
+  names = history.tests.filter((_, record) => record.is_broken).keys().sorted()
+  section("Broken, so no longer excused", names.map(name => {
+    revisions = history.tests[name].strikes.with_noun("revision", "revisions")
+    "{name}  (failed on {revisions} in a row)"
+  }))
 }
 
 fn describe(history: History, name: TestName) -> Text {

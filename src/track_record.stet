@@ -9,10 +9,15 @@ pub type TrackRecord {
   pub readonly failed_on: RevisionSet,     // since its last release
   pub readonly flaked_on: List<Revision>,  // the evidence: the revisions that are in both sets
   pub readonly clean_streak: Size,
-  pub readonly flaky_since: Size?,  // the run that showed it to be flaky, until its release
+  pub readonly flaky_since: Size?,  // the run that made it flaky, until it's released or broken
+  pub readonly strikes: Size = 0,   // since its last pass
+  pub readonly is_broken: Bool = false,
 }
   claim every revision in @flaked_on { @passed_on.has(revision) and @failed_on.has(revision) }
   claim if @flaky_since is not none { @flaked_on.size > 0 }
+  claim if @is_broken {
+    @flaky_since is none and @flaked_on.size > 0 and @clean_streak == 0
+  }
   claim every method {
     if (old self).has_exact_evidence() { @has_exact_evidence() }
   }
@@ -36,7 +41,10 @@ pub fn TrackRecord.new() -> TrackRecord {
 
 pub fn TrackRecord.is_flaky(self) -> Bool { @flaky_since is not none }
 
-pub fn TrackRecord.is_suspect(self) -> Bool { @flaked_on.size > 0 and not @is_flaky() }
+// A trusted test has no way back to earn, though it may be under suspicion.
+pub fn TrackRecord.is_trusted(self) -> Bool { not @is_flaky() and not @is_broken }
+
+pub fn TrackRecord.is_suspect(self) -> Bool { @flaked_on.size > 0 and @is_trusted() }
 
 pub spec fn TrackRecord.has_both_on(self, revision: Revision) -> Bool {
   @passed_on.has(revision) and @failed_on.has(revision)
@@ -64,8 +72,13 @@ pub spec fn TrackRecord.follows(
     and (outcome.has_failure or before.failed_on.has(revision))
     and not before.flaked_on.has(revision)
   streak = if outcome.has_failure or is_new_evidence { 0 } else { before.clean_streak + 1 }
-  is_released = before.is_flaky() and streak >= policy.clean_runs
-  is_found = not before.is_flaky() and is_new_evidence and @flaked_on.size >= policy.evidence
+  is_strike = not before.passed_on.has(revision) and not before.failed_on.has(revision)
+  strikes = if outcome.has_pass { 0 } else { before.strikes + Int(is_strike) }
+  is_released = not before.is_trusted() and streak >= policy.clean_runs
+  is_found = before.is_trusted() and is_new_evidence and @flaked_on.size >= policy.evidence
+  is_distrusted = is_found or (not before.is_trusted() and not is_released)
+  is_broken =
+    is_distrusted and outcome == :failed and (before.is_broken or strikes >= policy.broken_after)
 
   has_passes = every other: Revision {
     @passed_on.has(other)
@@ -79,13 +92,25 @@ pub spec fn TrackRecord.follows(
   }
 
   has_evidence = if is_released {
-    @flaked_on.is_empty() and @flaky_since is none
+    @flaked_on.is_empty()
   } else {
     @flaked_on == (if is_new_evidence { before.flaked_on + [revision] } else { before.flaked_on })
-      and (if is_found { @flaky_since == run } else { @flaky_since == before.flaky_since })
   }
 
-  has_passes and has_failures and has_evidence and @clean_streak == streak
+  // A test keeps its turn for a place for just as long as it stays flaky.
+  has_turn = if is_distrusted and not is_broken {
+    @flaky_since == (before.flaky_since else run)
+  } else {
+    @flaky_since is none
+  }
+
+  has_passes
+    and has_failures
+    and has_evidence
+    and has_turn
+    and @clean_streak == streak
+    and @strikes == strikes
+    and @is_broken == is_broken
 }
 
 // Takes in the test's outcome in one run. Returns true if that earned the test its way back.
@@ -110,9 +135,9 @@ pub fn TrackRecord.observe(
     }
   }
 
-  // A test becomes flaky exactly when new evidence leaves it with enough.
-  claim if not (old self).is_flaky() {
-    @is_flaky() == (@flaked_on.size > old @flaked_on.size and @flaked_on.size >= policy.evidence)
+  // A test stops being trusted exactly when new evidence leaves it with enough.
+  claim if (old self).is_trusted() {
+    @is_trusted() != (@flaked_on.size > old @flaked_on.size and @flaked_on.size >= policy.evidence)
   }
 
   // Only a pass adds to a clean streak, and any failure ends it.
@@ -123,12 +148,14 @@ pub fn TrackRecord.observe(
     @clean_streak == old @clean_streak + 1
   }
 
-  // A test stops being flaky exactly when a pass completes its streak.
-  claim result == ((old self).is_flaky() and not @is_flaky())
+  // A test is trusted again exactly when a pass completes its streak.
+  claim result == (not (old self).is_trusted() and @is_trusted())
   claim result
-    == ((old self).is_flaky() and outcome == :passed and @clean_streak >= policy.clean_runs)
+    == (not (old self).is_trusted() and outcome == :passed and @clean_streak >= policy.clean_runs)
 
   if outcome == :skipped { return false }
+  is_new_revision = not @passed_on.has(revision) and not @failed_on.has(revision)
+  if outcome.has_pass { @strikes = 0 } else if is_new_revision { @strikes += 1 }
   if outcome.has_pass { @passed_on.add(revision) }
   if outcome.has_failure { @failed_on.add(revision) }
 
@@ -136,13 +163,21 @@ pub fn TrackRecord.observe(
     @passed_on.has(revision) and @failed_on.has(revision) and not @flaked_on.has(revision)
   if is_new_evidence {
     @flaked_on.push(revision)
-    if @flaky_since is none and @flaked_on.size >= policy.evidence { @flaky_since = run }
+    if @is_trusted() and @flaked_on.size >= policy.evidence { @flaky_since = run }
   }
 
   // A pass that shows a test to be flaky isn't a clean one.
   @clean_streak = if outcome.has_failure or is_new_evidence { 0 } else { @clean_streak + 1 }
 
-  is_released = @flaky_since is not none and @clean_streak >= policy.clean_runs
+  if @is_broken and outcome.has_pass {
+    @is_broken = false
+    @flaky_since = run
+  } else if @is_flaky() and @strikes >= policy.broken_after {
+    @is_broken = true
+    @flaky_since = none
+  }
+
+  is_released = @is_flaky() and @clean_streak >= policy.clean_runs
   if is_released {
     @failed_on = RevisionSet()
     @flaked_on = []

@@ -41,3 +41,37 @@ test "a released test needs new evidence" {
   expect not record_after("M1 M2 P3 P4 P5 M6").is_flaky()
   expect record_after("M1 M2 P3 P4 P5 M6 F2").is_flaky()
 }
+
+test "a strike is a failure on a new revision, and any pass clears them" {
+  expect record_after("F1 F1 F2 S3 F4 F2").strikes == 3
+  expect record_after("P1 F2 F1").strikes == 1
+  expect record_after("P1 F2 F3 {each("P1", "P2", "P4", "M1", "M4")}").strikes == 0
+  expect record_after("F1 P2 F1").strikes == 0
+
+  // The release has cleared its first failure.
+  expect record_after("F0 M1 M2 P3 P4 P5 F0").strikes == 1
+}
+
+const broken = "M1 M2 F3 F4 F5 F6 F7"
+
+test "only a flaky test breaks, and at its fifth strike" {
+  expect record_after("M1 M2 F3 F4 F5 F6 F6").is_flaky()
+  expect record_after("M1 F3 F4 F5 F6 F7 F8").is_suspect()
+
+  // In the second, the last failure is also the one that makes it flaky.
+  record = record_after(each(broken, "M1 P2 F3 F4 F5 F6 F7 F2"))
+  expect record.is_broken and not record.is_flaky() and not record.is_suspect()
+}
+
+test "a broken test gathers strikes and evidence until it passes" {
+  record = record_after("P0 {broken} S8 F9 F0")
+  expect record.is_broken and record.strikes == 6 and record.flaked_on == [1, 2, 0]
+}
+
+test "the pass that mends a broken test is a clean run or evidence" {
+  clean = record_after("{broken} P8")
+  expect clean.flaky_since == 7 and clean.clean_streak == 1 and clean.flaked_on == [1, 2]
+
+  flaked = record_after("{broken} {each("P7", "M8")}")
+  expect flaked.flaky_since == 7 and flaked.clean_streak == 0 and flaked.flaked_on.size == 3
+}
