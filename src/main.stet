@@ -5,7 +5,7 @@ import system
 import ./history { History }
 import ./history_file { UnreadableHistory }
 import ./junit { InvalidReport, UnknownOutcome }
-import ./policy { Percent, Policy, Positive }
+import ./policy { Count, Percent, Policy, Positive }
 import ./reports { Fingerprint, Report, Results }
 import ./summary
 
@@ -19,7 +19,7 @@ data Options {
 type Command =
   // add one run's JUnit XML reports, and judge the build
   | record(reports: ReportFiles, RecordOptions)
-  | status              // list the tests that are flaky, broken or under suspicion
+  | status              // list the tests that are flaky, broken, under suspicion or on probation
   | forget(name: Text)  // drop a deleted or renamed test, to free its place
 
 type ReportFiles = List<cli.File> where it.size > 0
@@ -33,6 +33,7 @@ data RecordOptions {
   // a test is flaky once it has both passed and failed on N revisions
   evidence: Positive = defaults.evidence,
   clean_runs: Positive = defaults.clean_runs,  // release a test after N passes in a row
+  probation: Count = defaults.probation,       // then watch it until it has had N more
   // a flaky test is broken once it has failed on N revisions in a row
   broken_after: Positive = defaults.broken_after,
   // in an outage, at least N% of the tests that ran fail
@@ -50,6 +51,7 @@ fn RecordOptions.policy(self) -> Policy {
     cap: @cap,
     evidence: @evidence,
     clean_runs: @clean_runs,
+    probation: @probation,
     broken_after: @broken_after,
     outage_percent: @outage_percent,
     outage_failures: @outage_failures,

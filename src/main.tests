@@ -87,6 +87,23 @@ test "a flaky test that fails on five revisions in a row is no longer excused" w
   })
 }
 
+test "a released test is on probation for 100 clean runs, and isn't excused" with scenarios {
+  with_tool(() => {
+    expect run_command("record -r a --evidence 1 PM").exit_code == 0
+    expect run_command("record -r b --clean-runs 1 PP").exit_code == 0
+    expect run_command("record -r c PF").exit_code == 1
+    for revision in 1..100 { _ = run_command("record -r {revision} PP") }
+    expect run_command("status").stdout.ends_with("\nOn probation:\n  t1  (99 clean runs)\n")
+
+    for bad in ["-1", "x"] {
+      expect run_command("record -r d --probation {bad} PP").exit_code == 2
+    }
+
+    expect run_command("record -r d PP").exit_code == 0
+    expect run_command("status").stdout.ends_with("Quarantine is empty.\n")
+  })
+}
+
 test "a full quarantine excuses no more tests" with scenarios {
   with_tool(() => {
     expect run_command("record -r a --cap 1 --evidence 1 PF FP") == printed(1, """

@@ -2,7 +2,8 @@
 // log of each test's results, and works everything out from that. A report is a letter for each
 // test, and may have a timestamp, as in samples.tests.
 
-pub const model_options = "--cap 2 --evidence 2 --clean-runs 3 --broken-after 2 --outage-percent 75"
+pub const model_options =
+  "--cap 2 --evidence 2 --clean-runs 3 --probation 4 --broken-after 2 --outage-percent 75"
 
 const all_tests = [0, 1, 2, 3, 4]
 
@@ -18,6 +19,7 @@ fn identity(report: Str, revision: Int) -> Identity {
 pub type Model {
   seen: List<Identity> = [],
   logs: List<List<Entry>> = [[], [], [], [], []],
+  released_at: Map<Int, Int> = Map(),  // for each test on probation, how long its log was then
   runs: Int = 0,
   outages: List<Set<Identity>> = [],  // all the reports that each one gave
 }
@@ -63,6 +65,11 @@ fn is_outage(reports: [Text]) -> Bool {
   failures(reports).size >= 3 and failures(reports).size * 4 >= ran * 3
 }
 
+fn Model.probation(self, at: Int) -> Int? {
+  released_at = try @released_at.get(at)
+  min(streak(@logs[at]), @logs[at].size - released_at)
+}
+
 fn Model.flaky(self) -> List<Int> {
   var found = List<Int>()
   for run in 1..=@runs {
@@ -101,7 +108,10 @@ pub fn Model.record(edit self, revision: Int, reports: [Text]) -> (Int, List<Tex
     if standing(log) == :flaky and streak(log) >= 3 {
       released.push("t{at}")
       for edit earlier in log { earlier.failed = false }
+      @released_at[at] = log.size
     }
+
+    if @probation(at) == 4 { _ = @released_at.swap_remove(at) }
   }
 
   if is_outage(reports) { return (3, released) }
@@ -113,6 +123,7 @@ pub fn Model.record(edit self, revision: Int, reports: [Text]) -> (Int, List<Tex
 pub fn Model.forget(edit self, at: Int) -> Int {
   if @logs[at].is_empty() { return 2 }
   @logs[at] = []
+  _ = @released_at.swap_remove(at)
   0
 }
 
@@ -139,6 +150,12 @@ pub fn Model.status(self) -> Text {
   for place, at in all_tests.filter(each => standing(@logs[each]) == :suspect) {
     if place == 0 { text.add("\nUnder suspicion:\n") }
     text.add(@line(at))
+  }
+
+  if not @released_at.is_empty() { text.add("\nOn probation:\n") }
+  for at in all_tests {
+    count = @probation(at) else continue
+    text.add("  t{at}  ({count.with_noun("clean run")})\n")
   }
 
   text

@@ -24,6 +24,7 @@ pub fn of_history(history: History) -> Text {
     + flaky_sections(history)
     + broken_section(history)
     + section("Under suspicion", suspects.map(name => describe(history, name)))
+    + probation_section(history)
 }
 
 fn headline(recorded: Recorded) -> Text {
@@ -72,6 +73,13 @@ fn broken_section(history: History) -> Text {
     revisions = history.tests[name].strikes.with_noun("revision", "revisions")
     "{name}  (failed on {revisions} in a row)"
   }))
+}
+
+fn probation_section(history: History) -> Text {
+  watched =
+    history.tests.filter_map((name, record) => record.probation.map(count => (copy name, count)))
+  section("On probation", watched.sorted()
+    .map(((name, count)) => { "{name}  ({count.with_noun("clean run", "clean runs")})" }))
 }
 
 fn describe(history: History, name: TestName) -> Text {

@@ -12,6 +12,7 @@ pub type TrackRecord {
   pub readonly flaky_since: Size?,  // the run that made it flaky, until it's released or broken
   pub readonly strikes: Size = 0,   // since its last pass
   pub readonly is_broken: Bool = false,
+  pub readonly probation: Size? = none,  // its count of clean runs, while it's on probation
 }
   claim every revision in @flaked_on { @passed_on.has(revision) and @failed_on.has(revision) }
   claim if @flaky_since is not none { @flaked_on.size > 0 }
@@ -104,7 +105,18 @@ pub spec fn TrackRecord.follows(
     @flaky_since is none
   }
 
+  is_clean = outcome == :passed and not is_new_evidence
+  count = if is_clean and before.probation is some(earlier) { earlier + 1 } else { 0 }
+  is_watched = is_released or before.probation is not none
+  is_cleared = is_watched and is_clean and count >= policy.probation
+  has_probation = if is_watched and not is_cleared {
+    @probation == count
+  } else {
+    @probation is none
+  }
+
   has_passes
+    and has_probation
     and has_failures
     and has_evidence
     and has_turn
@@ -167,7 +179,9 @@ pub fn TrackRecord.observe(
   }
 
   // A pass that shows a test to be flaky isn't a clean one.
-  @clean_streak = if outcome.has_failure or is_new_evidence { 0 } else { @clean_streak + 1 }
+  is_clean = outcome == :passed and not is_new_evidence
+  @clean_streak = if is_clean { @clean_streak + 1 } else { 0 }
+  @probation = @probation.map(count => if is_clean { count + 1 } else { 0 })
 
   if @is_broken and outcome.has_pass {
     @is_broken = false
@@ -182,7 +196,10 @@ pub fn TrackRecord.observe(
     @failed_on = RevisionSet()
     @flaked_on = []
     @flaky_since = none
+    @probation = 0
   }
+
+  if is_clean and @probation is some(count) and count >= policy.probation { @probation = none }
 
   is_released
 }

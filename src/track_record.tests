@@ -1,11 +1,11 @@
 import ./samples { outcome_of }
 
 // Reads "F1 P2" as a failure on revision 1, and then a pass on revision 2.
-fn record_after(runs: Str) -> TrackRecord {
+fn record_after(runs: Str, probation: Size = 3) -> TrackRecord {
   var record = TrackRecord()
   for run, word in runs.words().list() {
     revision = word[1..].to_int() else panic("expected a revision")
-    _ = record.observe(outcome_of(word[0]), revision, run, Policy { clean_runs: 3 })
+    _ = record.observe(outcome_of(word[0]), revision, run, Policy { clean_runs: 3, probation })
   }
 
   record
@@ -74,4 +74,23 @@ test "the pass that mends a broken test is a clean run or evidence" {
 
   flaked = record_after("{broken} {each("P7", "M8")}")
   expect flaked.flaky_since == 7 and flaked.clean_streak == 0 and flaked.flaked_on.size == 3
+}
+
+const released = "M1 M2 P3 P4 P5"
+
+test "probation counts the clean runs since a release or a failure" {
+  expect record_after("M1 M2 P3 P4").probation is none
+  expect record_after(released).probation == 0
+  expect record_after("{released} P6 S7 P6").probation == 2
+  expect record_after("{released} P6 P7 F8").probation == 0
+  expect record_after("{released} P6 P7 F8 P9 P10").probation == 2
+}
+
+test "only a clean run ends probation" {
+  expect record_after("{released} P6 P7 P8").probation is none
+  expect record_after(released, probation: 0).probation is none
+
+  var record = record_after("{released} P6")
+  _ = record.observe(:failed, 7, 7, Policy { probation: 0 })
+  expect record.probation == 0
 }
