@@ -2,13 +2,13 @@
 part history_repeats
 
 import bytes { Bytes }
-import ./policy { Policy }
+import ./policy { Policy, Positive }
 import ./reports {
   Fingerprint, Report, Results, RunId, TestName, combine, fails_in, fails_only, outcome_in,
   passes_in, run_id,
 }
 import ./revisions { Revision }
-import ./track_record { TrackRecord }
+import ./track_record { TrackRecord, longer_streak }
 import ./verdict { Verdict, is_outage, judge }
 
 pub type History {
@@ -24,6 +24,7 @@ pub type History {
   // How many of the revisions were added since timestamped reports have had lasting ids. The rest
   // come first, and are from an early release, which tied every report's id to its revision.
   later_revisions: Size = 0,
+  pub readonly clean_runs: Positive = 10,  // as it was last given
 }
   claim every run in @hidden_outages {
     every id in run { @report_ids.has(id) }
@@ -46,6 +47,7 @@ pub data Recorded {
   outage: Outage?,
   results: Results,
   repeated_reports: Int,
+  relapsed: List<TestName>,
   released: List<TestName>,
 }
 
@@ -74,14 +76,18 @@ pub spec fn History.record_of(self, name: TestName) -> TrackRecord { record_in(@
 
 pub spec fn History.evidence(self, name: TestName) -> Int { @record_of(name).flaked_on.size }
 
+pub spec fn History.relapses(self, name: TestName) -> Int { @record_of(name).relapses }
+
 pub spec fn History.has_exact_evidence(self) -> Bool {
   every name: TestName { @record_of(name).has_exact_evidence() }
 }
 
-// Whether the flaky and broken tests are just those with enough evidence. A new `--evidence` can
-// undo that.
+// Whether the flaky and broken tests are just those with enough evidence, which after a relapse
+// is any. A new `--evidence` can undo that.
 pub spec fn History.agrees_with(self, policy: Policy) -> Bool {
-  every name: TestName { @is_trusted(name) == (@evidence(name) < policy.evidence) }
+  every name: TestName {
+    @is_trusted(name) == (@evidence(name) < if @relapses(name) > 0 { 1 } else { policy.evidence })
+  }
 }
 
 // Whether both tests are flaky, and an earlier run showed the first one to be.
@@ -204,7 +210,7 @@ pub fn History.record(edit self, revision: Str, reports: [Report], policy: Polic
   spec news = was.new_results(reports)
   spec has_no_news = reports.all(report => was.has_read(report))
 
-  claim @cap == policy.cap
+  claim @cap == policy.cap and @clean_runs == policy.clean_runs
 
   // Each test takes in what the new reports say of it, and nothing that a repeated one does.
   claim if not is_outage(news, policy) and not has_no_news {
@@ -228,7 +234,9 @@ pub fn History.record(edit self, revision: Str, reports: [Report], policy: Polic
     @report_ids.has(id) == (was.report_ids.has(id) or any report in reports { report.id == id })
   }
 
-  claim if has_no_news { identical(self, History { ..old self, cap: policy.cap }) }
+  claim if has_no_news {
+    identical(self, History { ..old self, cap: policy.cap, clean_runs: policy.clean_runs })
+  }
 
   // Nor does it beside new reports: a test that they skip or leave out stays as it was.
   claim every name: TestName {
@@ -252,11 +260,12 @@ pub fn History.record(edit self, revision: Str, reports: [Report], policy: Polic
     if fails_in(news, name) and not is_outage(news, policy) { @clean_streak(name) == 0 }
   }
 
-  // A test stops being trusted exactly when new evidence leaves it with enough.
+  // A test stops being trusted exactly when new evidence leaves it with enough, or is a relapse.
   claim every name: TestName {
     if was.is_trusted(name) {
       @is_trusted(name)
-        != (@evidence(name) > was.evidence(name) and @evidence(name) >= policy.evidence)
+        != (@evidence(name) > was.evidence(name)
+          and (@evidence(name) >= policy.evidence or was.record_of(name).probation is not none))
     }
   }
 
@@ -269,9 +278,18 @@ pub fn History.record(edit self, revision: Str, reports: [Report], policy: Polic
 
   claim result.released.all_distinct(name => name)
 
+  // So are those that are named as relapsed.
+  claim every name: TestName {
+    result.relapsed.has(name) == (@relapses(name) > was.relapses(name))
+  }
+
+  claim result.relapsed.all_distinct(name => name)
+
   // No flaky or broken test is let go before it has had enough clean runs.
   claim every name: TestName {
-    if not was.is_trusted(name) and @is_trusted(name) { @clean_streak(name) >= policy.clean_runs }
+    if not was.is_trusted(name) and @is_trusted(name) {
+      @clean_streak(name) >= longer_streak(policy.clean_runs, was.relapses(name))
+    }
   }
 
   // Any failure outside quarantine fails the build.
@@ -315,8 +333,9 @@ pub fn History.record(edit self, revision: Str, reports: [Report], policy: Polic
   is_repeat = repeated_reports == reports.size
 
   @cap = policy.cap
+  @clean_runs = policy.clean_runs
   results = combine(reports)
-  var released = List<TestName>()
+  var events = Events { relapsed: [], released: [] }
   if not is_repeat {
     @report_ids.extend(reports.map(report => report.id))
     @runs += 1
@@ -326,7 +345,7 @@ pub fn History.record(edit self, revision: Str, reports: [Report], policy: Polic
     } else {
       if @revisions.add(revision) { @later_revisions += 1 }
       number = @revisions.position(revision) else panic("the revision was just added")
-      released = learn(edit @tests, fresh, number, @runs, policy)
+      events = learn(edit @tests, fresh, number, @runs, policy)
     }
   }
 
@@ -342,7 +361,14 @@ pub fn History.record(edit self, revision: Str, reports: [Report], policy: Polic
     :with_repeats
   }
 
-  Recorded { verdict, outage, results, repeated_reports, released }
+  Recorded {
+    verdict,
+    outage,
+    results,
+    repeated_reports,
+    relapsed: events.relapsed,
+    released: events.released,
+  }
 }
 
 // A test that no longer runs can't earn its way back, and would hold its place for good. Returns
@@ -363,14 +389,16 @@ pub fn History.forget(edit self, name: Str) -> Bool {
   @tests.swap_remove(name) is not none
 }
 
-// Returns the tests that earned their way back.
+// The tests that relapsed in one run, and those that earned their way back.
+data Events { relapsed: List<TestName>, released: List<TestName> }
+
 fn learn(
   edit tests: Map<TestName, TrackRecord>,
   results: Results,
   revision: Revision,
   run: Size,
   policy: Policy,
-) -> List<TestName> {
+) -> Events {
   // Each test's record takes in its own outcome, once.
   claim every name: TestName {
     record_in(tests, name)
@@ -378,13 +406,18 @@ fn learn(
   }
 
   claim every name: TestName {
-    result.has(name)
+    result.released.has(name)
       == (not record_in(old tests, name).is_trusted() and record_in(tests, name).is_trusted())
   }
 
-  claim result.all_distinct(name => name)
+  claim every name: TestName {
+    result.relapsed.has(name)
+      == (record_in(tests, name).relapses > record_in(old tests, name).relapses)
+  }
 
-  var released = List<TestName>()
+  claim result.relapsed.all_distinct(name => name) and result.released.all_distinct(name => name)
+
+  var relapsed = List<TestName>(), released = List<TestName>()
   for name, outcome in results {
     invariant every other: TestName {
       if _rest.has(other) or not results.has(other) {
@@ -400,14 +433,23 @@ fn learn(
         == (not record_in(old tests, other).is_trusted() and record_in(tests, other).is_trusted())
     }
 
-    invariant released.all_distinct(other => other)
+    invariant every other: TestName {
+      relapsed.has(other)
+        == (record_in(tests, other).relapses > record_in(old tests, other).relapses)
+    }
+
+    invariant relapsed.all_distinct(other => other) and released.all_distinct(other => other)
 
     if outcome == :skipped { continue }
     edit record = tests.get_or_insert(name, TrackRecord())
-    if record.observe(outcome, revision, run, policy) { released.push(name) }
+    match record.observe(outcome, revision, run, policy) {
+      some(:relapsed) => relapsed.push(name)
+      some(:released) => released.push(name)
+      none => {}
+    }
   }
 
-  released.sorted()
+  Events { relapsed: relapsed.sorted(), released: released.sorted() }
 }
 
 spec fn record_in(tests: Map<TestName, TrackRecord>, name: TestName) -> TrackRecord {

@@ -2,7 +2,7 @@
 // claims.
 part of history
 
-// Repeating a command repeats its verdict, releases nothing and leaves the history as it was.
+// Repeating a command repeats its verdict, announces nothing and leaves the history as it was.
 pub fn repeats_its_verdict(
   take history: History,
   revision: Str,
@@ -22,7 +22,10 @@ pub fn repeats_its_verdict(
   prove reports.all(report => between.has_read(report))
   second = history.record(revision, reports, policy)
   proof_only(
-    second.verdict == first.verdict and second.released.is_empty() and identical(history, between)
+    second.verdict == first.verdict
+      and second.relapsed.is_empty()
+      and second.released.is_empty()
+      and identical(history, between)
   )
 }
 

@@ -93,7 +93,8 @@ test "a released test is on probation for 100 clean runs, and isn't excused" wit
     expect run_command("record -r b --clean-runs 1 PP").exit_code == 0
     expect run_command("record -r c PF").exit_code == 1
     for revision in 1..100 { _ = run_command("record -r {revision} PP") }
-    expect run_command("status").stdout.ends_with("\nOn probation:\n  t1  (99 clean runs)\n")
+    expect run_command("status").stdout
+      .ends_with("\nOn probation:\n  t1  (99 clean runs, 0 relapses)\n")
 
     for bad in ["-1", "x"] {
       expect run_command("record -r d --probation {bad} PP").exit_code == 2
@@ -101,6 +102,36 @@ test "a released test is on probation for 100 clean runs, and isn't excused" wit
 
     expect run_command("record -r d PP").exit_code == 0
     expect run_command("status").stdout.ends_with("Quarantine is empty.\n")
+  })
+}
+
+test "a relapse is announced once, and its streak goes by the last --clean-runs" with scenarios {
+  with_tool(() => {
+    expect run_command("record -r a --evidence 1 PM").exit_code == 0
+    expect run_command("record -r b --clean-runs 1 PP").exit_code == 0
+    expect run_command("record -r b PF") == printed(0, """
+      PASSED: 1 passed, 1 failed, 0 skipped
+
+      Failed in quarantine:
+        t1
+
+      Quarantine (1 of 10):
+        t1  (flaked on 1 revision, clean streak 0 of 20, 1 relapse)
+
+      Relapsed:
+        t1
+      """)
+
+    // The first is a repeat, and the second an outage.
+    for (run, goal) in [
+      ("3 PF", "6"),
+      ("4 FFF", "8"),
+      ("{Int.max_value()} PS", "18446744073709551614"),
+    ] {
+      ending = "clean streak 0 of {goal}, 1 relapse)\n"
+      expect run_command("record -r b --clean-runs {run}").stdout.ends_with(ending)
+      expect run_command("status").stdout.ends_with(ending)
+    }
   })
 }
 
@@ -340,11 +371,12 @@ test "a long series of runs matches the model" (seed: u64) with scenarios {
       for letters in reports { write_file(letters, junit_of(letters)) }
 
       for _ in 0..=rng.below(5) / 4 {
-        (exit_code, released) = model.record(revision, reports)
+        (exit_code, relapsed, released) = model.record(revision, reports)
         result = run_command("record {model_options} -r {revision} {reports.join(" ")}")
         expect result.exit_code == exit_code
-        (_, listed) = result.stdout.cut_text("Earned their way back:")
+        (rest, listed) = result.stdout.cut_text("Earned their way back:")
         expect (listed else "").words().list().join(" ") == released.join(" ")
+        expect (rest.cut_text("Relapsed:").1 else "").words().list().join(" ") == relapsed.join(" ")
       }
 
       status = run_command("status").stdout

@@ -20,6 +20,7 @@ pub type Model {
   seen: List<Identity> = [],
   logs: List<List<Entry>> = [[], [], [], [], []],
   released_at: Map<Int, Int> = Map(),  // for each test on probation, how long its log was then
+  relapses: List<Int> = [0, 0, 0, 0, 0],
   runs: Int = 0,
   outages: List<Set<Identity>> = [],  // all the reports that each one gave
 }
@@ -47,10 +48,17 @@ fn strikes(log: [Entry]) -> Int {
 
 type Standing = trusted | suspect | flaky | broken
 
-fn standing(log: [Entry]) -> Standing {
+fn standing(log: [Entry], relapses: Int) -> Standing {
   if evidence(log) == 0 { return :trusted }
-  if evidence(log) < 2 { return :suspect }
+  if evidence(log) < 2 and relapses == 0 { return :suspect }
   if strikes(log) < 2 { :flaky } else { :broken }
+}
+
+table streak_needed(relapses: Int) -> Int {
+  0    => 3
+  1    => 6
+  2    => 12
+  else => 24
 }
 
 // A test that a report leaves out is as good as skipped.
@@ -74,7 +82,7 @@ fn Model.flaky(self) -> List<Int> {
   var found = List<Int>()
   for run in 1..=@runs {
     for at, log in @logs {
-      if standing(log.filter(entry => entry.run <= run)) == :flaky {
+      if standing(log.filter(entry => entry.run <= run), @relapses[at]) == :flaky {
         found.push_unique(at)
       } else {
         found.retain(other => other != at)
@@ -85,16 +93,16 @@ fn Model.flaky(self) -> List<Int> {
   found
 }
 
-// Returns the exit code, and the tests that were released.
-pub fn Model.record(edit self, revision: Int, reports: [Text]) -> (Int, List<Text>) {
+// Returns the exit code, the tests that relapsed and those that were released.
+pub fn Model.record(edit self, revision: Int, reports: [Text]) -> (Int, List<Text>, List<Text>) {
   fresh = reports.filter(report => not @seen.has(identity(report, revision)))
   for report in fresh { @seen.push(identity(report, revision)) }
   if not fresh.is_empty() { @runs += 1 }
   given = Set.of(reports.map(report => identity(report, revision)))
   if is_outage(fresh) { @outages.push(given) }
-  if @outages.has(given) { return (3, []) }
+  if @outages.has(given) { return (3, [], []) }
 
-  var released = List<Text>()
+  var relapsed = List<Text>(), released = List<Text>()
   for at in all_tests {
     entry = Entry {
       run: @runs,
@@ -105,24 +113,38 @@ pub fn Model.record(edit self, revision: Int, reports: [Text]) -> (Int, List<Tex
 
     edit log = @logs[at]
     if entry.passed or entry.failed { log.push(entry) }
-    if standing(log) == :flaky and streak(log) >= 3 {
+    if @released_at.has(at) and evidence(log) > 0 {
+      relapsed.push("t{at}")
+      @relapses[at] += 1
+      _ = @released_at.swap_remove(at)
+    }
+
+    if standing(log, @relapses[at]) == :flaky and streak(log) >= streak_needed(@relapses[at]) {
       released.push("t{at}")
       for edit earlier in log { earlier.failed = false }
       @released_at[at] = log.size
     }
 
-    if @probation(at) == 4 { _ = @released_at.swap_remove(at) }
+    if @probation(at) == 4 {
+      @relapses[at] = 0
+      _ = @released_at.swap_remove(at)
+    }
   }
 
-  if is_outage(reports) { return (3, released) }
+  if is_outage(reports) { return (3, relapsed, released) }
   flaky = @flaky()
-  (if failures(reports).all(at => flaky.first_items(2).has(at)) { 0 } else { 1 }, released)
+  (
+    if failures(reports).all(at => flaky.first_items(2).has(at)) { 0 } else { 1 },
+    relapsed,
+    released,
+  )
 }
 
 // Returns the exit code.
 pub fn Model.forget(edit self, at: Int) -> Int {
   if @logs[at].is_empty() { return 2 }
   @logs[at] = []
+  @relapses[at] = 0
   _ = @released_at.swap_remove(at)
   0
 }
@@ -142,12 +164,12 @@ pub fn Model.status(self) -> Text {
     text.add(@line(at))
   }
 
-  for place, at in all_tests.filter(each => standing(@logs[each]) == :broken) {
+  for place, at in all_tests.filter(each => standing(@logs[each], @relapses[each]) == :broken) {
     if place == 0 { text.add("\nBroken, so no longer excused:\n") }
     text.add("  t{at}  (failed on {strikes(@logs[at])} revisions in a row)\n")
   }
 
-  for place, at in all_tests.filter(each => standing(@logs[each]) == :suspect) {
+  for place, at in all_tests.filter(each => standing(@logs[each], @relapses[each]) == :suspect) {
     if place == 0 { text.add("\nUnder suspicion:\n") }
     text.add(@line(at))
   }
@@ -155,7 +177,7 @@ pub fn Model.status(self) -> Text {
   if not @released_at.is_empty() { text.add("\nOn probation:\n") }
   for at in all_tests {
     count = @probation(at) else continue
-    text.add("  t{at}  ({count.with_noun("clean run")})\n")
+    text.add("  t{at}  ({count.with_noun("clean run")}, {@relapses[at].with_noun("relapse")})\n")
   }
 
   text
@@ -163,5 +185,12 @@ pub fn Model.status(self) -> Text {
 
 fn Model.line(self, at: Int) -> Text {
   revisions = evidence(@logs[at]).with_noun("revision", "revisions")
-  "  t{at}  (flaked on {revisions}, clean streak {streak(@logs[at])})\n"
+  relapses = @relapses[at]
+  goal = if relapses > 0 {
+    " of {streak_needed(relapses)}, {relapses.with_noun("relapse")}"
+  } else {
+    ""
+  }
+
+  "  t{at}  (flaked on {revisions}, clean streak {streak(@logs[at])}{goal})\n"
 }

@@ -11,6 +11,7 @@ pub fn of_run(history: History, recorded: Recorded) -> Text {
     + section("Failed in quarantine", failures.filter(name => quarantine.has(name)))
     + flaky_sections(history)
     + broken_section(history)
+    + section("Relapsed", recorded.relapsed)
     + section("Earned their way back", recorded.released)
 }
 
@@ -78,14 +79,22 @@ fn broken_section(history: History) -> Text {
 fn probation_section(history: History) -> Text {
   watched =
     history.tests.filter_map((name, record) => record.probation.map(count => (copy name, count)))
-  section("On probation", watched.sorted()
-    .map(((name, count)) => { "{name}  ({count.with_noun("clean run", "clean runs")})" }))
+  lines = watched.sorted().map(((name, count)) => {
+    relapses = history.tests[name].relapses.with_noun("relapse", "relapses")
+    "{name}  ({count.with_noun("clean run", "clean runs")}, {relapses})"
+  })
+
+  section("On probation", lines)
 }
 
 fn describe(history: History, name: TestName) -> Text {
   record = history.tests[name]
   revisions = record.flaked_on.size.with_noun("revision", "revisions")
-  "{name}  (flaked on {revisions}, clean streak {record.clean_streak})"
+  progress = "flaked on {revisions}, clean streak {record.clean_streak}"
+  if record.relapses == 0 { return "{name}  ({progress})" }
+
+  relapses = record.relapses.with_noun("relapse", "relapses")
+  "{name}  ({progress} of {record.streak_needed(history.clean_runs)}, {relapses})"
 }
 
 // A section with no lines is left out.

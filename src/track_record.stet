@@ -1,6 +1,6 @@
 // What's known about one test, and how a run changes that.
 import bytes { Bytes }
-import ./policy { Policy }
+import ./policy { Policy, Positive }
 import ./reports { Outcome }
 import ./revisions { Revision, RevisionSet }
 
@@ -13,17 +13,25 @@ pub type TrackRecord {
   pub readonly strikes: Size = 0,   // since its last pass
   pub readonly is_broken: Bool = false,
   pub readonly probation: Size? = none,  // its count of clean runs, while it's on probation
+  pub readonly relapses: Size = 0,       // since it last completed a probation
 }
   claim every revision in @flaked_on { @passed_on.has(revision) and @failed_on.has(revision) }
   claim if @flaky_since is not none { @flaked_on.size > 0 }
   claim if @is_broken {
     @flaky_since is none and @flaked_on.size > 0 and @clean_streak == 0
   }
+  claim if @probation is not none { @flaked_on.is_empty() }
+  claim if @relapses > 0 {
+    @flaky_since is not none or @is_broken or @probation is not none
+  }
   claim every method {
     if (old self).has_exact_evidence() { @has_exact_evidence() }
   }
 
 pub TrackRecord is Bytes
+
+// What a run did to a test, if that's worth announcing.
+pub type Event = relapsed | released
 
 pub fn TrackRecord.new() -> TrackRecord {
   claim result.has_exact_evidence() and result.clean_streak == 0
@@ -46,6 +54,22 @@ pub fn TrackRecord.is_flaky(self) -> Bool { @flaky_since is not none }
 pub fn TrackRecord.is_trusted(self) -> Bool { not @is_flaky() and not @is_broken }
 
 pub fn TrackRecord.is_suspect(self) -> Bool { @flaked_on.size > 0 and @is_trusted() }
+
+// The clean runs in a row that release this test. Eight times an Int may not fit in one.
+pub fn TrackRecord.streak_needed(self, clean_runs: Positive) -> i128 {
+  claim result == longer_streak(clean_runs, @relapses)
+
+  i128(clean_runs) * (1 << min(@relapses, 3))
+}
+
+pub spec fn longer_streak(clean_runs: Int, relapses: Int) -> Int {
+  match relapses {
+    0 => clean_runs
+    1 => 2 * clean_runs
+    2 => 4 * clean_runs
+    else => 8 * clean_runs
+  }
+}
 
 pub spec fn TrackRecord.has_both_on(self, revision: Revision) -> Bool {
   @passed_on.has(revision) and @failed_on.has(revision)
@@ -75,8 +99,11 @@ pub spec fn TrackRecord.follows(
   streak = if outcome.has_failure or is_new_evidence { 0 } else { before.clean_streak + 1 }
   is_strike = not before.passed_on.has(revision) and not before.failed_on.has(revision)
   strikes = if outcome.has_pass { 0 } else { before.strikes + Int(is_strike) }
-  is_released = not before.is_trusted() and streak >= policy.clean_runs
-  is_found = before.is_trusted() and is_new_evidence and @flaked_on.size >= policy.evidence
+  is_released =
+    not before.is_trusted() and streak >= longer_streak(policy.clean_runs, before.relapses)
+  is_relapse = before.probation is not none and is_new_evidence
+  is_found =
+    is_relapse or (before.is_trusted() and is_new_evidence and @flaked_on.size >= policy.evidence)
   is_distrusted = is_found or (not before.is_trusted() and not is_released)
   is_broken =
     is_distrusted and outcome == :failed and (before.is_broken or strikes >= policy.broken_after)
@@ -107,7 +134,7 @@ pub spec fn TrackRecord.follows(
 
   is_clean = outcome == :passed and not is_new_evidence
   count = if is_clean and before.probation is some(earlier) { earlier + 1 } else { 0 }
-  is_watched = is_released or before.probation is not none
+  is_watched = is_released or (before.probation is not none and not is_relapse)
   is_cleared = is_watched and is_clean and count >= policy.probation
   has_probation = if is_watched and not is_cleared {
     @probation == count
@@ -123,16 +150,17 @@ pub spec fn TrackRecord.follows(
     and @clean_streak == streak
     and @strikes == strikes
     and @is_broken == is_broken
+    and @relapses == (if is_cleared { 0 } else { before.relapses + Int(is_relapse) })
 }
 
-// Takes in the test's outcome in one run. Returns true if that earned the test its way back.
+// Takes in the test's outcome in one run.
 pub fn TrackRecord.observe(
   edit self,
   outcome: Outcome,
   revision: Revision,
   run: Size,
   policy: Policy,
-) -> Bool {
+) -> Event? {
   claim @follows(old self, outcome, revision, run, policy)
 
   // A pass is on record only if it happened, and so is a failure.
@@ -147,10 +175,14 @@ pub fn TrackRecord.observe(
     }
   }
 
-  // A test stops being trusted exactly when new evidence leaves it with enough.
+  // A test stops being trusted exactly when new evidence leaves it with enough, or is a relapse.
   claim if (old self).is_trusted() {
-    @is_trusted() != (@flaked_on.size > old @flaked_on.size and @flaked_on.size >= policy.evidence)
+    @is_trusted()
+      != (@flaked_on.size > old @flaked_on.size
+        and (@flaked_on.size >= policy.evidence or (old @probation) is not none))
   }
+
+  claim (result == :relapsed) == (@relapses > old @relapses)
 
   // Only a pass adds to a clean streak, and any failure ends it.
   claim if outcome == :skipped { identical(self, old self) }
@@ -161,11 +193,13 @@ pub fn TrackRecord.observe(
   }
 
   // A test is trusted again exactly when a pass completes its streak.
-  claim result == (not (old self).is_trusted() and @is_trusted())
-  claim result
-    == (not (old self).is_trusted() and outcome == :passed and @clean_streak >= policy.clean_runs)
+  claim (result == :released) == (not (old self).is_trusted() and @is_trusted())
+  claim (result == :released)
+    == (not (old self).is_trusted()
+      and outcome == :passed
+      and @clean_streak >= longer_streak(policy.clean_runs, old @relapses))
 
-  if outcome == :skipped { return false }
+  if outcome == :skipped { return none }
   is_new_revision = not @passed_on.has(revision) and not @failed_on.has(revision)
   if outcome.has_pass { @strikes = 0 } else if is_new_revision { @strikes += 1 }
   if outcome.has_pass { @passed_on.add(revision) }
@@ -173,9 +207,14 @@ pub fn TrackRecord.observe(
 
   is_new_evidence =
     @passed_on.has(revision) and @failed_on.has(revision) and not @flaked_on.has(revision)
-  if is_new_evidence {
-    @flaked_on.push(revision)
-    if @is_trusted() and @flaked_on.size >= policy.evidence { @flaky_since = run }
+  is_relapse = is_new_evidence and @probation is not none
+  if is_new_evidence { @flaked_on.push(revision) }
+  if is_relapse {
+    @probation = none
+    @relapses += 1
+    @flaky_since = run
+  } else if is_new_evidence and @is_trusted() and @flaked_on.size >= policy.evidence {
+    @flaky_since = run
   }
 
   // A pass that shows a test to be flaky isn't a clean one.
@@ -191,7 +230,7 @@ pub fn TrackRecord.observe(
     @flaky_since = none
   }
 
-  is_released = @is_flaky() and @clean_streak >= policy.clean_runs
+  is_released = @is_flaky() and @clean_streak >= @streak_needed(policy.clean_runs)
   if is_released {
     @failed_on = RevisionSet()
     @flaked_on = []
@@ -199,7 +238,10 @@ pub fn TrackRecord.observe(
     @probation = 0
   }
 
-  if is_clean and @probation is some(count) and count >= policy.probation { @probation = none }
+  if is_clean and @probation is some(count) and count >= policy.probation {
+    @probation = none
+    @relapses = 0
+  }
 
-  is_released
+  if is_released { :released } else if is_relapse { :relapsed } else { none }
 }

@@ -38,8 +38,8 @@ test "passes from before a test was found to be flaky don't release it" {
 
 test "a released test needs new evidence" {
   expect record_after("M1 M2 P3 P4 P5 P1 P2").flaked_on == []
-  expect not record_after("M1 M2 P3 P4 P5 M6").is_flaky()
-  expect record_after("M1 M2 P3 P4 P5 M6 F2").is_flaky()
+  expect not record_after("M1 M2 P3 P4 P5 M6", probation: 0).is_flaky()
+  expect record_after("M1 M2 P3 P4 P5 M6 F2", probation: 0).is_flaky()
 }
 
 test "a strike is a failure on a new revision, and any pass clears them" {
@@ -93,4 +93,35 @@ test "only a clean run ends probation" {
   var record = record_after("{released} P6")
   _ = record.observe(:failed, 7, 7, Policy { probation: 0 })
   expect record.probation == 0
+}
+
+test "any new evidence during probation is a relapse, and nothing else is" {
+  relapsed = record_after("{released} {each("S6 M6", "F6 P6", "P6 F6", "P6 F1")}")
+  expect relapsed.flaky_since == 6 and relapsed.relapses == 1 and relapsed.probation is none
+
+  failing = record_after("{released} F6 F6 F7 F8 F9 F10 F11")
+  expect failing.is_trusted() and failing.relapses == 0 and failing.probation == 0
+
+  expect record_after("{released} P6 P7 P8 M9").is_suspect()
+}
+
+test "each relapse doubles the streak, up to eight times, until a probation is completed" {
+  var runs: Text = released
+  for earlier, needed in [6, 12, 24, 24] {
+    runs += " M0" + " P9".repeat(needed - 1)
+    expect record_after(runs).is_flaky()
+    runs += " P9"
+    expect record_after(runs).probation == 0 and record_after(runs).relapses == earlier + 1
+  }
+
+  expect record_after("{runs} P9 P9").relapses == 4
+  expect record_after("{runs} P9 P9 P9").relapses == 0
+}
+
+test "a relapse can break a test, which keeps its relapses when it passes" {
+  runs = "{released} F6 F7 F8 F9 F10 F5"
+  expect record_after(runs).is_broken
+
+  mended = record_after("{runs} P11 P12 P13")
+  expect mended.is_flaky() and mended.relapses == 1
 }
