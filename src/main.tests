@@ -362,6 +362,15 @@ fn random_report(edit rng: random.Rng) -> Text {
   letters
 }
 
+fn expect_run_to_match(edit model: Model, revision: Int, reports: [Text]) {
+  (exit_code, relapsed, released) = model.record(revision, reports)
+  result = run_command("record {model_options} -r {revision} {reports.join(" ")}")
+  expect result.exit_code == exit_code
+  (rest, listed) = result.stdout.cut_text("Earned their way back:")
+  expect (listed else "").words().list().join(" ") == released.join(" ")
+  expect (rest.cut_text("Relapsed:").1 else "").words().list().join(" ") == relapsed.join(" ")
+}
+
 test "a long series of runs matches the model" (seed: u64) with scenarios {
   with_tool(() => {
     var rng = random.new(seed), model = Model()
@@ -370,17 +379,37 @@ test "a long series of runs matches the model" (seed: u64) with scenarios {
       reports = List.filled_by(1 + rng.below(4) / 3, _ => random_report(edit rng))
       for letters in reports { write_file(letters, junit_of(letters)) }
 
-      for _ in 0..=rng.below(5) / 4 {
-        (exit_code, relapsed, released) = model.record(revision, reports)
-        result = run_command("record {model_options} -r {revision} {reports.join(" ")}")
-        expect result.exit_code == exit_code
-        (rest, listed) = result.stdout.cut_text("Earned their way back:")
-        expect (listed else "").words().list().join(" ") == released.join(" ")
-        expect (rest.cut_text("Relapsed:").1 else "").words().list().join(" ") == relapsed.join(" ")
-      }
+      for _ in 0..=rng.below(5) / 4 { expect_run_to_match(edit model, revision, reports) }
 
       status = run_command("status").stdout
       expect status == model.status() and not status.contains("t0")
+    }
+  })
+}
+
+// Each test is healthy, flaky or broken for a spell, which lets it relapse and come back.
+test "so does a series in which tests get better and worse, and some are forgotten" (seed: u64)
+    with scenarios {
+  with_tool(() => {
+    spells = ["PPPPPPPS", "PPPPPPPS", "PMMF", "FFFS"]
+    var rng = random.new(seed), model = Model(), spell_of = [2, 2, 2]
+    for step in 0..50 {
+      var report = ""
+      for edit spell in spell_of {
+        if rng.below(4) == 0 { spell = rng.below(spells.size) }
+        report.push_char(Char(spells[spell][rng.below(spells[spell].size)]))
+      }
+
+      write_file(report, junit_of(report))
+      expect_run_to_match(edit model, if rng.below(5) == 0 { rng.below(step + 1) } else { step }, [
+        report,
+      ])
+      if rng.below(20) == 0 {
+        at = rng.below(3)
+        expect run_command("forget t{at}").exit_code == model.forget(at)
+      }
+
+      expect run_command("status").stdout == model.status()
     }
   })
 }
@@ -725,5 +754,194 @@ test "a shard of an outage counts for nothing when it comes back from a cache" w
     }
 
     expect run_command("status") == printed(0, "2 tests, 3 runs, 1 outage\n\nQuarantine is empty.")
+  })
+}
+
+// Writes a report in which the cart's five tests have these outcomes.
+fn write_cart(letters: Str) {
+  var report = junit_of(letters).replace("<testsuite>", "<testsuite name='cart'>")
+  for at, name in ["adds", "pays", "ships", "taxes", "views"] {
+    report = report.replace("'t{at}'", "'{name}'")
+  }
+
+  write_file(letters, report)
+}
+
+test "flaky tests break, relapse and go on probation around one place" with scenarios {
+  with_tool(() => {
+    for letters in ["MMMMP", "FPPSP", "FMPSP", "FPFFP", "MPPMP", "SPPFM"] { write_cart(letters) }
+    record = "record --cap 1 --clean-runs 1 --probation 2 --broken-after 2"
+    expect run_command("{record} -r a --evidence 1 MMMMP") == printed(1, """
+      FAILED: 1 passed, 4 failed, 0 skipped
+
+      Failed outside quarantine:
+        cart > pays
+        cart > ships
+        cart > taxes
+
+      Failed in quarantine:
+        cart > adds
+
+      Quarantine (1 of 1):
+        cart > adds  (flaked on 1 revision, clean streak 0)
+
+      Flaky, but waiting for a place in quarantine:
+        cart > pays  (flaked on 1 revision, clean streak 0)
+        cart > ships  (flaked on 1 revision, clean streak 0)
+        cart > taxes  (flaked on 1 revision, clean streak 0)
+      """)
+
+    expect run_command("{record} -r b FPPSP") == printed(0, """
+      PASSED: 3 passed, 1 failed, 1 skipped
+
+      Failed in quarantine:
+        cart > adds
+
+      Quarantine (1 of 1):
+        cart > adds  (flaked on 1 revision, clean streak 0)
+
+      Flaky, but waiting for a place in quarantine:
+        cart > taxes  (flaked on 1 revision, clean streak 0)
+
+      Earned their way back:
+        cart > pays
+        cart > ships
+      """)
+
+    expect run_command("{record} -r b FMPSP") == printed(1, """
+      FAILED: 2 passed, 2 failed, 1 skipped
+
+      Failed outside quarantine:
+        cart > pays
+
+      Failed in quarantine:
+        cart > adds
+
+      Quarantine (1 of 1):
+        cart > adds  (flaked on 1 revision, clean streak 0)
+
+      Flaky, but waiting for a place in quarantine:
+        cart > taxes  (flaked on 1 revision, clean streak 0)
+        cart > pays  (flaked on 1 revision, clean streak 0 of 2, 1 relapse)
+
+      Relapsed:
+        cart > pays
+      """)
+
+    expect run_command("{record} -r c FPFFP") == printed(1, """
+      FAILED: 2 passed, 3 failed, 0 skipped
+
+      Failed outside quarantine:
+        cart > adds
+        cart > ships
+
+      Failed in quarantine:
+        cart > taxes
+
+      Quarantine (1 of 1):
+        cart > taxes  (flaked on 1 revision, clean streak 0)
+
+      Flaky, but waiting for a place in quarantine:
+        cart > pays  (flaked on 1 revision, clean streak 1 of 2, 1 relapse)
+
+      Broken, so no longer excused:
+        cart > adds  (failed on 2 revisions in a row)
+      """)
+
+    expect run_command("status") == printed(0, """
+      5 tests, 4 runs, 0 outages
+
+      Quarantine (1 of 1):
+        cart > taxes  (flaked on 1 revision, clean streak 0)
+
+      Flaky, but waiting for a place in quarantine:
+        cart > pays  (flaked on 1 revision, clean streak 1 of 2, 1 relapse)
+
+      Broken, so no longer excused:
+        cart > adds  (failed on 2 revisions in a row)
+
+      On probation:
+        cart > ships  (0 clean runs, 0 relapses)
+      """)
+
+    expect run_command("{record} -r d MPPMP") == printed(1, """
+      FAILED: 3 passed, 2 failed, 0 skipped
+
+      Failed outside quarantine:
+        cart > adds
+
+      Failed in quarantine:
+        cart > taxes
+
+      Quarantine (1 of 1):
+        cart > taxes  (flaked on 2 revisions, clean streak 0)
+
+      Flaky, but waiting for a place in quarantine:
+        cart > adds  (flaked on 2 revisions, clean streak 0)
+
+      Earned their way back:
+        cart > pays
+      """)
+
+    expect run_command("{record} -r e SPPFM") == printed(1, """
+      FAILED: 2 passed, 2 failed, 1 skipped
+
+      Failed outside quarantine:
+        cart > views
+
+      Failed in quarantine:
+        cart > taxes
+
+      Quarantine (1 of 1):
+        cart > taxes  (flaked on 2 revisions, clean streak 0)
+
+      Flaky, but waiting for a place in quarantine:
+        cart > adds  (flaked on 2 revisions, clean streak 0)
+      """)
+
+    expect run_command("status") == printed(0, """
+      5 tests, 6 runs, 0 outages
+
+      Quarantine (1 of 1):
+        cart > taxes  (flaked on 2 revisions, clean streak 0)
+
+      Flaky, but waiting for a place in quarantine:
+        cart > adds  (flaked on 2 revisions, clean streak 0)
+
+      Under suspicion:
+        cart > views  (flaked on 1 revision, clean streak 0)
+
+      On probation:
+        cart > pays  (1 clean run, 1 relapse)
+      """)
+  })
+}
+
+// The release before probation saved this. Both tests were flaky. Then t0 failed on the revisions 1
+// to 6, and t1 passed on them, which released it.
+const history_without_strikes = """
+  666c616b7920686973746f72790a7b0afe1c88bf19cf57296c3b8a009449de34e909f7671f639ab3e232aca3b81f3bc5
+  f789c8057cf91f7dde80d59aff019c1f7f040844f51bd3341f5f4360d9064290761f37d83b4b65663a7a1f6cb79dd4d3
+  ef851a0a600764427430853c111f4d287bea95dfff815681a102c090f8bb0000014100815681a102c090f8bb00060042
+  7431853c111f4d287bea95dfff815681a102c090f8bb0006e04081568160066741614131413241334134413541360007
+  """
+
+test "an existing history keeps its quarantine, and starts with no strikes or probation"
+    with scenarios {
+  with_tool(() => {
+    saved = codec.from_hex(history_without_strikes.replace("\n", "")) else panic("expected hex")
+    write_file(".flaky-history", saved)
+    write_file("FS", junit_of("FS"))
+    expect run_command("status") == printed(0, """
+      2 tests, 7 runs, 0 outages
+
+      Quarantine (1 of 10):
+        t0  (flaked on 1 revision, clean streak 0)
+      """)
+
+    // Its failure on revision 6 is still on record, so the first of these is no strike.
+    for revision in 6..=10 { expect run_command("record -r {revision} FS").exit_code == 0 }
+    expect run_command("record -r 11 FP").exit_code == 1
+    expect run_command("record -r 11 PM").exit_code == 1
   })
 }
