@@ -72,6 +72,8 @@ pub spec fn History.is_flaky(self, name: TestName) -> Bool {
 
 pub spec fn History.is_trusted(self, name: TestName) -> Bool { @record_of(name).is_trusted() }
 
+pub spec fn History.is_broken(self, name: TestName) -> Bool { @record_of(name).is_broken }
+
 pub spec fn History.record_of(self, name: TestName) -> TrackRecord { record_in(@tests, name) }
 
 pub spec fn History.evidence(self, name: TestName) -> Int { @record_of(name).flaked_on.size }
@@ -133,6 +135,9 @@ proof fn flaky_test_has_passed(history: History, name: TestName) {
 pub fn History.quarantine(self) -> List<TestName> {
   claim result.size <= @cap
   claim every name in result { @is_flaky(name) and @has_passed(name) }
+
+  // A test that's broken or on probation holds no place.
+  claim every name in result { not @is_broken(name) and @record_of(name).probation is none }
 
   // No flaky test waits while a place is free, and none takes up two places.
   claim every name: TestName {
@@ -289,6 +294,38 @@ pub fn History.record(edit self, revision: Str, reports: [Report], policy: Polic
   claim every name: TestName {
     if not was.is_trusted(name) and @is_trusted(name) {
       @clean_streak(name) >= longer_streak(policy.clean_runs, was.relapses(name))
+    }
+  }
+
+  // Nor is one kept after a pass that completes its streak.
+  claim every name: TestName {
+    if not was.is_trusted(name)
+        and @clean_streak(name) > was.clean_streak(name)
+        and @clean_streak(name) >= longer_streak(policy.clean_runs, was.relapses(name)) {
+      result.released.has(name)
+    }
+  }
+
+  // Failures alone are no relapse. It takes a pass and a failure on this very revision.
+  claim every name: TestName {
+    if @relapses(name) > was.relapses(name) {
+      was.record_of(name).probation is not none
+        and @revisions.position(revision) is some(number)
+        and @record_of(name).has_both_on(number)
+    }
+  }
+
+  // Only a pass that counts ends a test's being broken, and any such pass does.
+  claim every name: TestName {
+    if was.is_broken(name) {
+      @is_broken(name) != (passes_in(news, name) and not is_outage(news, policy))
+    }
+  }
+
+  // A broken test's failure never passes the build, even in a repeated report.
+  claim every report in reports {
+    every name: TestName {
+      if fails_in(report.results, name) and @is_broken(name) { result.verdict.exit_code != 0 }
     }
   }
 

@@ -184,6 +184,14 @@ pub fn TrackRecord.observe(
 
   claim (result == :relapsed) == (@relapses > old @relapses)
 
+  // A test that passes, even on a retry, is never left broken, and one with too few strikes never
+  // breaks.
+  claim if outcome.has_pass { @strikes == 0 and not @is_broken }
+  claim if @is_broken and not old @is_broken { @strikes >= policy.broken_after }
+
+  // No test stays excused through a failure that leaves it with enough strikes.
+  claim if outcome.has_failure and @is_flaky() { @strikes < policy.broken_after }
+
   // Only a pass adds to a clean streak, and any failure ends it.
   claim if outcome == :skipped { identical(self, old self) }
   claim if outcome is :failed | :mixed { @clean_streak == 0 }
