@@ -34,6 +34,20 @@ grep -qx 'Quarantine (99999 of 100000):' out
 grep -qx 'Quarantine is empty.' out
 test "$(grep -c '^  large > ' out)" = 99999
 
+# Those tests are on probation, and all relapse and break in one run.
+"$PROGRAM" status > out
+test "$(grep -c '(0 clean runs, 0 relapses)$' out)" = 99999
+for revision in new 6; do
+  code=0
+  "$PROGRAM" record -r "$revision" --broken-after 1 half.xml > out || code=$?
+  test "$code" = 1
+done
+test "$(grep -c '(failed on 1 revision in a row)$' out)" = 99999
+test "$(sed '1,/^Relapsed:$/d' out | wc -l)" -eq 99999
+
+"$PROGRAM" record -r mended pass.xml > out
+test "$(grep -c 'clean streak 1 of 20, 1 relapse)$' out)" = 99999
+
 # The same suite with a package, a file and a timestamp has new names, and counts once.
 sed '1s/>/ package="shop" file="all.js" timestamp="10:00">/' half.xml > cached.xml
 for revision in 7 8; do
