@@ -66,8 +66,8 @@
   latest tests back to wait.
 - A test that passed on a retry (`flakyFailure`, `flakyError`) both failed and passed. That's
   evidence, counts toward an outage, and fails the build outside quarantine.
-- A name that's listed twice in one file isn't a retry, and the worst outcome stands. So retries that
-  are written that way are never evidence, and clear no strikes.
+- A name that's listed twice in one file isn't a retry, and the worst outcome stands. So retries
+  that are written that way are never evidence, and clear no strikes.
 - In a name, control characters are written as `\u000a`. Reports are read as UTF-8, and any other
   byte, such as E9, is written as `\u10fee9`.
 - Tests whose full names come out the same are one test, even in different reports, or if ` > ` or

@@ -1,7 +1,8 @@
 # flaky
 
 Learns from successive JUnit XML reports which tests fail at random, quarantines them within a cap,
-and releases them after enough clean runs.
+and releases them after enough clean runs. It watches the tests that it releases, and stops excusing
+those that break for real.
 
     stet build    # writes tmp/main. Put that on your PATH as flaky
 
@@ -38,7 +39,7 @@ The last command exits with 0, and prints:
 The tenth clean run from here lists the test under "Earned their way back". There are two more
 commands:
 
-    flaky status                   # lists the tests that are flaky or under suspicion
+    flaky status                   # lists the tests that are flaky, broken, suspect or on probation
     flaky forget 'cart > pays'     # frees the place of a test that was deleted or renamed
 
 ## The rules
@@ -50,6 +51,8 @@ Give `record` the same options each time.
 | `--evidence` | 2 | A test is flaky once it has both passed and failed on this many revisions. |
 | `--cap` | 10 | This many flaky tests are quarantined, in the order that they were found. The rest wait for a place, and still fail the build. |
 | `--clean-runs` | 10 | This many passes in a row release a flaky test, and clear its past failures. A skip neither adds to the streak nor ends it. |
+| `--probation` | 100 | This many more clean runs in a row end a released test's probation. It may be 0. |
+| `--broken-after` | 5 | A flaky test is broken once a failure leaves it with this many strikes. It's at least 1. |
 | `--outage-percent` | 90 | A run is an outage if at least this share of the tests that ran failed, |
 | `--outage-failures` | 3 | and at least this many. It counts neither for nor against any test. |
 
@@ -57,6 +60,51 @@ The history takes a few dozen bytes and a name for each test that passes on ever
 many runs there have been, plus 9 bytes for each report and the name of each revision. Each gap in a
 test's passes adds about 6 bytes, even if it just wasn't run. So 2,000 tests that each run on every
 other revision take 5.5 MB after 1,000 revisions. Recording 200,000 tests takes under a second.
+
+## Probation
+
+A test that fails one run in twenty soon passes ten in a row. So a released test goes on probation,
+with a count of 0. Each later clean run adds 1, and a failure sets the count to 0. The test holds no
+place, so its failures fail the build. `status` ends with these tests:
+
+    On probation:
+      cart > pays  (1 clean run, 0 relapses)
+
+New evidence during probation is a relapse, and a failure that isn't evidence is not. The test is
+flaky again at once, whatever `--evidence` is, and queues like one found in that run. `record` names
+it under `Relapsed:`. Its next release takes twice `--clean-runs` after one relapse, four times
+after two, and eight times after three or more. Its line shows that, by the last `record`'s
+`--clean-runs`:
+
+    cart > pays  (flaked on 1 revision, clean streak 3 of 20, 1 relapse)
+
+Each release starts a new probation. It ends when a clean run leaves the count at `--probation` or
+more, which clears the test's relapses. With `--probation 0`, that's the run that releases the test.
+
+## Broken tests
+
+Any test gets a strike when it fails on a revision where it has no earlier pass or failure on
+record. Any pass, even on a retry or an old revision, leaves it with no strikes.
+
+A flaky test, quarantined or waiting, becomes broken when a failure leaves it with `--broken-after`
+strikes or more. That can be the failure that makes it flaky. From that run on, it neither holds a
+place nor waits for one, and its failures fail the build. The next waiting test gets its place in
+the same run. `record` and `status` list it after the waiting tests:
+
+    Broken, so no longer excused:
+      cart > pays  (failed on 5 revisions in a row)
+
+It stays broken, whatever the options, until it passes. Then it's flaky again, keeps its evidence
+and relapses, and queues like a test found in that run. That pass is evidence or a clean run, as
+usual. If it came on a retry, and the test gets a place, that run's failure is excused.
+
+**A pass on any branch that shares the history clears a test's strikes.** So a test that's broken on
+one branch can stay excused there for as long as it keeps passing on another. To prevent that, give
+each branch its own history.
+
+Skips, outages and repeated reports change no probation, relapse or strike, and `forget` drops them
+all. A history from before these rules keeps its quarantine, and starts with none of them. Once this
+release has saved it, an earlier one can't read it.
 
 ## Repeated reports
 
@@ -123,14 +171,16 @@ and reports with the same id to be one report.
 - A test is called flaky only if a report said that it passed.
 - A test's evidence is exactly the revisions on which it has passed, and has failed since its last
   release, each counted once. A new history starts that way, and `record` and `forget` keep it so.
-- A test becomes flaky exactly when new evidence leaves it with at least `--evidence`. If that
-  option never changes, the flaky tests are always just those with that much.
+- A test that's neither flaky nor broken becomes one of those exactly when new evidence leaves it
+  with at least `--evidence`, or is a relapse. If that option never changes, the flaky and broken
+  tests are always just those with that much, or with any evidence and a relapse.
 
 **Repeats**
 - Recording reports that have all been read before changes no count. Beside new reports, a repeated
-  one has no effect on any test's passes, failures, evidence or streak.
+  one has no effect on any test's passes, failures, evidence, streak, probation, relapses or
+  strikes.
 - Recording the same reports twice in a row, with the same options, gives the same verdict. The
-  second time releases nothing and leaves the history as it was.
+  second time names no release or relapse, and leaves the history as it was.
 - Once a timestamped report has been counted, it's a repeat on every revision. So is one that was
   read on an early revision that the history names. A report with no timestamp is only looked up on
   the revision that's given.
@@ -138,11 +188,21 @@ and reports with the same id to be one report.
 **Streaks and release**
 - A run adds at most 1 to a streak, and nothing for a test that didn't pass, such as a skipped one.
 - Outside an outage, a new failure or new evidence ends the streak, and any other new pass adds 1.
-- A flaky test is released exactly when a pass leaves its streak at `--clean-runs` or more. The list
-  of released tests names just those, each once.
+- A flaky or broken test is released exactly when a pass leaves its streak at `--clean-runs` or
+  more, or at two, four or eight times that after relapses. The list of released tests names just
+  those, each once.
+
+**Probation and broken tests**
+- A run changes each test's probation, relapses and strikes, and whether it's broken, by just the
+  rules above. A skip or an outage changes none of them.
+- A test relapses only on probation, and only if it has both passed and failed on that run's
+  revision. The list of relapsed tests names just those that did, each once.
+- If a test fails in a run, and is broken once that run is recorded, the build doesn't pass.
+- A run ends a test's being broken exactly when the test passes in its new reports, and those aren't
+  an outage.
 
 **Quarantine**
-- It holds only flaky tests, each once, and never more than the cap.
+- It holds only flaky tests, each once, and never more than the cap. None is broken or on probation.
 - No flaky test waits while a place is free, or while a test that a later run found has one.
 
 **The verdict**
@@ -164,11 +224,13 @@ decodes to the same history.
   word. Of that, it's only proved that the worse of two outcomes hides no failure.
 - Telling that two reports have the same bytes, which goes by a hash, finding a timestamp, and
   recording each report under the id that was chosen for it.
-- What's printed, and that the tests found by one run queue by name.
+- What's printed, including which tests are listed as broken or on probation, and that the tests
+  found by one run queue by name.
 - Saving the right history, through crashes, power cuts and runs at the same time, and reading one
   that an earlier release saved.
 
 Long series of commands are compared with a plain model.
 
 Each time that a history is read, its checksum is checked, and so is that each piece of evidence has
-a pass and a failure behind it. That no evidence is missing or doubled isn't checked there.
+a pass and a failure behind it, and that no test is more than one of flaky, broken and on probation.
+That no evidence is missing or doubled isn't checked there.

@@ -33,7 +33,8 @@ data RecordOptions {
   // a test is flaky once it has both passed and failed on N revisions
   evidence: Positive = defaults.evidence,
   clean_runs: Positive = defaults.clean_runs,  // release a test after N passes in a row
-  probation: Count = defaults.probation,       // then watch it until it has had N more
+  // a released test is on probation until it has N more passes in a row
+  probation: Count = defaults.probation,
   // a flaky test is broken once it has failed on N revisions in a row
   broken_after: Positive = defaults.broken_after,
   // in an outage, at least N% of the tests that ran fail
