@@ -1,12 +1,11 @@
 # Notes
 
 ## Open questions
-- **Is a failure from before a test's release still "on record", for strikes?** Taken as no, since
-  a release clears a test's failures. So failing again on such a revision, where it has never
-  passed, is a strike.
-- **May a broken test that fails and then passes on a retry pass that build?** Taken as yes, if it
-  gets a place. The pass makes it flaky again in that run, so rule 14 no longer covers it, and the
-  verdict goes by the quarantine list that's printed with it.
+- **May a test with no pass on record be quarantined by hand?** Taken as no, so `quarantine` refuses
+  it with exit code 2. It was asked to work "whatever its evidence", but rule 1 and SPEC.md say that
+  a test that has only ever failed is never called flaky.
+- **May a broken test be quarantined by hand?** Taken as no, and refused in the same way, since by
+  rule 14 only a pass or `forget` ends its being broken.
 
 ## Rules that must always hold
 1. A test that has only ever failed is never called flaky, whatever its namesakes in other packages
@@ -20,9 +19,9 @@
    outage passes the build.
 7. A flaky test earns its way back after enough clean runs in a row, and no sooner.
 8. Only flaky tests are quarantined, and none waits while a place is free.
-9. A test becomes flaky when new evidence brings it to `--evidence`, when it relapses, or when it
-   passes while it's broken, and no sooner. The same run may break or release it. A revision is
-   evidence only once between releases.
+9. A test becomes flaky when new evidence brings it to `--evidence`, when it relapses, when it
+   passes while it's broken, or when it's quarantined by hand, and no sooner. The same run may break
+   or release it. A revision is evidence only once between releases.
 10. A run adds at most 1 to a streak, and a new failure outside an outage ends it.
 11. A run with no outage and no failure outside quarantine passes.
 12. Repeating a command, with no other in between, repeats its verdict.
@@ -32,6 +31,8 @@
 15. A test relapses only by both passing and failing on one revision, never by failures alone.
 16. A test that has relapsed is released when it completes its longer streak, and no sooner.
 17. Skips, outages and repeated reports change no probation, relapse or strike.
+18. Quarantining a test by hand never takes another test's place, or changes another test's record.
+19. A test that was made flaky by hand is released only by a full streak of clean runs since then.
 
 ## Other rules
 - The files of one command are one run. A pass in one file and a failure in another are evidence, so
@@ -53,8 +54,16 @@
   quarantine doesn't fail on it.
 - A release clears a test's failures but not its passes, so a new failure on an old revision is new
   evidence, and during probation a relapse.
+- A failure from before a release isn't on record for strikes. So failing again on such a revision,
+  where the test has never passed, is a strike.
 - Old revisions are never dropped, since a rerun of one can still be evidence.
 - A broken test still gathers strikes and evidence.
+- A broken test that fails and then passes on a retry is flaky again in that run, so rule 14 no
+  longer covers it. If it gets a place, that failure is excused.
+- A test that's quarantined by hand with `--broken-after` strikes or more is flaky until its next
+  failure, which breaks it unless it has passed by then.
+- A test that has only been skipped, or has only run in outages, is unknown to `quarantine` and
+  `forget`. A pass in an outage isn't on record.
 - One failure can be a relapse and break the test, which is then listed under both. One pass can
   release a broken test, if a streak of 1 is enough.
 - A new `--broken-after` applies from a test's next failure, even one that's no strike. A new
