@@ -8,7 +8,7 @@ import ./reports {
   passes_in, run_id,
 }
 import ./revisions { Revision }
-import ./track_record { TrackRecord, longer_streak }
+import ./track_record { Ineligible, TrackRecord, Turn, longer_streak }
 import ./verdict { Verdict, is_outage, judge }
 
 pub type History {
@@ -25,6 +25,7 @@ pub type History {
   // come first, and are from an early release, which tied every report's id to its revision.
   later_revisions: Size = 0,
   pub readonly clean_runs: Positive = 10,  // as it was last given
+  turns_by_hand: Size = 0,                 // how many times a test has been made flaky by hand
 }
   claim every run in @hidden_outages {
     every id in run { @report_ids.has(id) }
@@ -92,7 +93,7 @@ pub spec fn History.agrees_with(self, policy: Policy) -> Bool {
   }
 }
 
-// Whether both tests are flaky, and an earlier run showed the first one to be.
+// Whether both tests are flaky, and the first one has the earlier turn.
 pub spec fn History.was_found_before(self, first: TestName, second: TestName) -> Bool {
   @tests.get(first) is some(a)
     and a.flaky_since is some(earlier)
@@ -100,6 +101,8 @@ pub spec fn History.was_found_before(self, first: TestName, second: TestName) ->
     and b.flaky_since is some(later)
     and earlier < later
 }
+
+fn History.last_turn(self) -> Turn { @runs + @turns_by_hand }
 
 // Lists the flaky tests in the order that they were found, and those of one run by name.
 pub fn History.flaky_tests(self) -> List<TestName> {
@@ -118,7 +121,7 @@ pub fn History.flaky_tests(self) -> List<TestName> {
     flaky_test_has_passed(self, name)
   }
 
-  found = @tests.filter_map((name, record) => record.flaky_since.map(run => (run, copy name)))
+  found = @tests.filter_map((name, record) => record.flaky_since.map(turn => (turn, copy name)))
   found.sorted().map(((_, name)) => copy name)
 }
 
@@ -220,7 +223,8 @@ pub fn History.record(edit self, revision: Str, reports: [Report], policy: Polic
   // Each test takes in what the new reports say of it, and nothing that a repeated one does.
   claim if not is_outage(news, policy) and not has_no_news {
     @revisions.position(revision) is some(number) and every name: TestName {
-      @record_of(name).follows(was.record_of(name), outcome_in(news, name), number, @runs, policy)
+      @record_of(name)
+        .follows(was.record_of(name), outcome_in(news, name), number, @last_turn(), policy)
     }
   }
 
@@ -382,7 +386,7 @@ pub fn History.record(edit self, revision: Str, reports: [Report], policy: Polic
     } else {
       if @revisions.add(revision) { @later_revisions += 1 }
       number = @revisions.position(revision) else panic("the revision was just added")
-      events = learn(edit @tests, fresh, number, @runs, policy)
+      events = learn(edit @tests, fresh, number, @last_turn(), policy)
     }
   }
 
@@ -406,6 +410,15 @@ pub fn History.record(edit self, revision: Str, reports: [Report], policy: Polic
     relapsed: events.relapsed,
     released: events.released,
   }
+}
+
+// Makes a test flaky whatever its evidence, and puts it at the back of the queue.
+pub fn History.quarantine_by_hand(edit self, name: Str) {
+  turn = @last_turn() + 1
+  edit record = @tests.get(name) else fail Ineligible.unknown
+  if record.is_flaky() { return }
+  record.mark_flaky(turn)
+  @turns_by_hand += 1
 }
 
 // A test that no longer runs can't earn its way back, and would hold its place for good. Returns
@@ -433,13 +446,13 @@ fn learn(
   edit tests: Map<TestName, TrackRecord>,
   results: Results,
   revision: Revision,
-  run: Size,
+  turn: Turn,
   policy: Policy,
 ) -> Events {
   // Each test's record takes in its own outcome, once.
   claim every name: TestName {
     record_in(tests, name)
-      .follows(record_in(old tests, name), outcome_in(results, name), revision, run, policy)
+      .follows(record_in(old tests, name), outcome_in(results, name), revision, turn, policy)
   }
 
   claim every name: TestName {
@@ -461,7 +474,7 @@ fn learn(
         identical(record_in(tests, other), record_in(old tests, other))
       } else {
         record_in(tests, other)
-          .follows(record_in(old tests, other), results[other], revision, run, policy)
+          .follows(record_in(old tests, other), results[other], revision, turn, policy)
       }
     }
 
@@ -479,7 +492,7 @@ fn learn(
 
     if outcome == :skipped { continue }
     edit record = tests.get_or_insert(name, TrackRecord())
-    match record.observe(outcome, revision, run, policy) {
+    match record.observe(outcome, revision, turn, policy) {
       some(:relapsed) => relapsed.push(name)
       some(:released) => released.push(name)
       none => {}

@@ -106,3 +106,57 @@ test "a pass mends a broken test in time for its own run" {
   recorded = history.run("c", "MPP", Policy { ..impatient, clean_runs: 1 })
   expect recorded.verdict == :passed and recorded.released == ["t1"]
 }
+
+test "a test that's quarantined by hand queues behind earlier ones, and ahead of later ones" {
+  var history = History()
+  history.run("a", "PPPPM")
+  for name in ["t3", "t1"] { history.quarantine_by_hand(name) }
+  history.run("b", "MSSSS")
+  history.quarantine_by_hand("t2")
+  expect history.flaky_tests() == ["t4", "t3", "t1", "t0", "t2"]
+  expect history.quarantine() == ["t4"] and history.runs == 2
+}
+
+test "naming a test that's already flaky changes nothing" {
+  var history = History()
+  history.run("a", "MMP")
+  history.quarantine_by_hand("t2")
+  history.run("b", "PPP")
+  before = history
+  history.quarantine_by_hand(each("t0", "t1", "t2"))
+  expect history == before
+}
+
+test "a test that's unknown, has never passed or is broken can't be quarantined by hand" {
+  var history = History()
+  history.run("a", "FMSP", impatient)
+  history.run("b", "FFSP", impatient)
+  expect history.run("c", "PFFFFFFFFFF", impatient).verdict == :outage
+
+  before = history
+  expect history.quarantine_by_hand("t0") fails :never_passed
+  expect history.quarantine_by_hand("t1") fails :broken
+  expect history.quarantine_by_hand(each("t2", "t9", "t", "")) fails :unknown
+  expect history == before
+}
+
+test "only clean runs since it was quarantined by hand release a test" {
+  var history = History()
+  for revision in ["a", "b", "c"] { history.run(revision, "P") }
+  history.quarantine_by_hand("t0")
+  expect history.run("d", "P").released == []
+  expect history.run("e", "P").released == ["t0"]
+}
+
+test "a test that's quarantined by hand keeps its strikes, so its next failure may break it" {
+  var history = History()
+  history.run("a", "PP", impatient)
+  history.run("b", "FP", impatient)
+  history.quarantine_by_hand("t0")
+  history.run("c", "SP", impatient)
+  expect history.quarantine() == ["t0"]
+  expect history.run("b", "FP", impatient).verdict == :failed and history.tests["t0"].is_broken
+
+  history.run("d", "PP", impatient)
+  expect history.quarantine() == ["t0"] and history.tests["t0"].flaked_on == []
+}

@@ -21,6 +21,8 @@ pub fn RevisionSet.has(self, revision: Revision) -> Bool {
   @spans.any(span => span.first <= revision <= span.last)
 }
 
+pub fn RevisionSet.is_empty(self) -> Bool { @spans.is_empty() }
+
 pub fn RevisionSet.add(edit self, revision: Revision) {
   claim every other: Revision { @has(other) == (other == revision or (old self).has(other)) }
 

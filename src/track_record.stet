@@ -4,21 +4,24 @@ import ./policy { Policy, Positive }
 import ./reports { Outcome }
 import ./revisions { Revision, RevisionSet }
 
+// Flaky tests queue by turn. Each run has the next one, and so does each quarantine by hand.
+pub type Turn = Size
+
 pub type TrackRecord {
   pub readonly passed_on: RevisionSet,
   pub readonly failed_on: RevisionSet,     // since its last release
   pub readonly flaked_on: List<Revision>,  // the evidence: the revisions that are in both sets
   pub readonly clean_streak: Size,
-  pub readonly flaky_since: Size?,  // the run that made it flaky, until it's released or broken
+  pub readonly flaky_since: Turn?,  // when it became flaky, until it's released or broken
   pub readonly strikes: Size = 0,   // since its last pass
   pub readonly is_broken: Bool = false,
   pub readonly probation: Size? = none,  // its count of clean runs, while it's on probation
   pub readonly relapses: Size = 0,       // since it last completed a probation
 }
   claim every revision in @flaked_on { @passed_on.has(revision) and @failed_on.has(revision) }
-  claim if @flaky_since is not none { @flaked_on.size > 0 }
+  claim if @flaky_since is not none { not @passed_on.is_empty() }
   claim if @is_broken {
-    @flaky_since is none and @flaked_on.size > 0 and @clean_streak == 0
+    @flaky_since is none and not @passed_on.is_empty() and @clean_streak == 0
   }
   claim if @probation is not none { @flaked_on.is_empty() }
   claim if @relapses > 0 {
@@ -32,6 +35,9 @@ pub TrackRecord is Bytes
 
 // What a run did to a test, if that's worth announcing.
 pub type Event = relapsed | released
+
+// Why a test can't be quarantined by hand.
+pub type Ineligible = unknown | never_passed | broken
 
 pub fn TrackRecord.new() -> TrackRecord {
   claim result.has_exact_evidence() and result.clean_streak == 0
@@ -88,7 +94,7 @@ pub spec fn TrackRecord.follows(
   before: TrackRecord,
   outcome: Outcome,
   revision: Revision,
-  run: Size,
+  turn: Turn,
   policy: Policy,
 ) -> Bool {
   if outcome == :skipped { return identical(self, before) }
@@ -127,7 +133,7 @@ pub spec fn TrackRecord.follows(
 
   // A test keeps its turn for a place for just as long as it stays flaky.
   has_turn = if is_distrusted and not is_broken {
-    @flaky_since == (before.flaky_since else run)
+    @flaky_since == (before.flaky_since else turn)
   } else {
     @flaky_since is none
   }
@@ -158,10 +164,10 @@ pub fn TrackRecord.observe(
   edit self,
   outcome: Outcome,
   revision: Revision,
-  run: Size,
+  turn: Turn,
   policy: Policy,
 ) -> Event? {
-  claim @follows(old self, outcome, revision, run, policy)
+  claim @follows(old self, outcome, revision, turn, policy)
 
   // A pass is on record only if it happened, and so is a failure.
   claim every other: Revision {
@@ -220,9 +226,9 @@ pub fn TrackRecord.observe(
   if is_relapse {
     @probation = none
     @relapses += 1
-    @flaky_since = run
+    @flaky_since = turn
   } else if is_new_evidence and @is_trusted() and @flaked_on.size >= policy.evidence {
-    @flaky_since = run
+    @flaky_since = turn
   }
 
   // A pass that shows a test to be flaky isn't a clean one.
@@ -232,7 +238,7 @@ pub fn TrackRecord.observe(
 
   if @is_broken and outcome.has_pass {
     @is_broken = false
-    @flaky_since = run
+    @flaky_since = turn
   } else if @is_flaky() and @strikes >= policy.broken_after {
     @is_broken = true
     @flaky_since = none
@@ -252,4 +258,16 @@ pub fn TrackRecord.observe(
   }
 
   if is_released { :released } else if is_relapse { :relapsed } else { none }
+}
+
+// Makes the test flaky on someone's word, unless it already is.
+pub fn TrackRecord.mark_flaky(edit self, turn: Turn) {
+  // Neither of these may be excused: only a pass shows that a test can work.
+  if @passed_on.is_empty() { fail Ineligible.never_passed }
+  if @is_broken { fail Ineligible.broken }
+  if @is_flaky() { return }
+
+  @flaky_since = turn
+  @clean_streak = 0
+  @probation = none
 }

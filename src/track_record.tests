@@ -125,3 +125,19 @@ test "a relapse can break a test, which keeps its relapses when it passes" {
   mended = record_after("{runs} P11 P12 P13")
   expect mended.is_flaky() and mended.relapses == 1
 }
+
+test "marking a test as flaky keeps its evidence and strikes" {
+  var record = record_after("M1 F2 F3")
+  record.mark_flaky(9)
+  expect record.flaky_since == 9 and record.flaked_on == [1] and record.strikes == 2
+}
+
+test "marking a test as flaky ends its probation, and neither adds a relapse nor clears one" {
+  var record = record_after("{released} M6 P7 P7 P7 P7 P7 P7 P8")
+  expect record.probation == 1 and record.relapses == 1
+  record.mark_flaky(20)
+  expect record.probation is none and record.relapses == 1 and record.clean_streak == 0
+
+  // Nor is new evidence a relapse now.
+  expect record.observe(:mixed, 9, 21, Policy {}) is none and record.flaky_since == 20
+}
