@@ -8,6 +8,7 @@ import ./junit { InvalidReport, UnknownOutcome }
 import ./policy { Count, Percent, Policy, Positive }
 import ./reports { Fingerprint, Report, Results }
 import ./summary
+import ./track_record { Ineligible }
 
 // Learns from test reports which tests fail at random, and quarantines them.
 // Exits with 0 if the build passes, 1 if it fails, 2 for an error and 3 for an outage.
@@ -19,7 +20,8 @@ data Options {
 type Command =
   // add one run's JUnit XML reports, and judge the build
   | record(reports: ReportFiles, RecordOptions)
-  | status              // list the tests that are flaky, broken, under suspicion or on probation
+  | status  // list the tests that are flaky, broken, under suspicion or on probation
+  | quarantine(name: Text)  // mark a test as flaky by hand, whatever its evidence
   | forget(name: Text)  // drop a deleted or renamed test, to free its place
 
 type ReportFiles = List<cli.File> where it.size > 0
@@ -111,6 +113,27 @@ fn show_status(history_path: Path) -> u8 {
   0
 }
 
+fn explain(reason: Ineligible, name: Str) -> Text {
+  match reason {
+    :unknown => "no test is named {name}"
+    :never_passed => "{name} has no pass on record, so it can't be called flaky"
+    :broken => "{name} is broken, so it can't be quarantined until it passes"
+  }
+}
+
+fn quarantine(history_path: Path, name: Str) -> u8 {
+  var answer = ""
+  io.update(history_path, saved => {
+    var known = history_file.decode(saved else fail io.error(history_path, :missing))
+    known.quarantine_by_hand(name) catch reason { fail Refusal { message: explain(reason, name) } }
+    answer = summary.of_place(known, name)
+    history_file.encode(known)
+  })
+
+  io.write_stdout(answer)
+  0
+}
+
 fn forget(history_path: Path, name: Str) -> u8 {
   io.update(history_path, saved => {
     var known = history_file.decode(saved else fail io.error(history_path, :missing))
@@ -126,6 +149,7 @@ fn run_command_line(options: Options) -> u8 {
   match options.command {
     :record(files, record_options) => record(history_path, files, record_options)
     :status => show_status(history_path)
+    :quarantine(name) => quarantine(history_path, name)
     :forget(name) => forget(history_path, name)
   }
 }

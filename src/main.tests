@@ -332,6 +332,8 @@ test "a verdict that can't be printed doesn't pass the build" with scenarios {
 table Concurrent | arguments: Str {
   record_pass    | "record -r b PP"
   record_failure | "record -r b PF"
+  quarantine_t0  | "quarantine t0"
+  quarantine_t1  | "quarantine t1"
   status         | "status"
 }
 
@@ -349,6 +351,13 @@ test "whatever fails, a run is recorded once or not at all" with scenarios {
   with_tool(() => {
     expect run_command("record -r a PM").exit_code == 1
     check_all_or_nothing("record -r b PM")
+  })
+}
+
+test "whatever fails, a test is quarantined by hand or the history is as it was" with scenarios {
+  with_tool(() => {
+    expect run_command("record -r a PP").exit_code == 0
+    check_all_or_nothing("quarantine t1")
   })
 }
 
@@ -943,5 +952,131 @@ test "an existing history keeps its quarantine, and starts with no strikes or pr
     for revision in 6..=10 { expect run_command("record -r {revision} FS").exit_code == 0 }
     expect run_command("record -r 11 FP").exit_code == 1
     expect run_command("record -r 11 PM").exit_code == 1
+  })
+}
+
+test "tests that are quarantined by hand queue, wait and earn their way back" with scenarios {
+  with_tool(() => {
+    for letters in ["PPM", "PFP", "PPP"] {
+      report = junit_of(letters).replace("<testsuite>", "<testsuite name='cart'>")
+      write_file(
+        letters,
+        report.replace("t0", "adds").replace("t1", "pays").replace("t2", "totals"),
+      )
+    }
+
+    record = "record --cap 2 --evidence 1 --clean-runs 2"
+    expect run_command("{record} -r a1 PPM") == printed(0, """
+      PASSED: 2 passed, 1 failed, 0 skipped
+
+      Failed in quarantine:
+        cart > totals
+
+      Quarantine (1 of 2):
+        cart > totals  (flaked on 1 revision, clean streak 0)
+      """)
+
+    expect run_command("quarantine 'cart > pays'") == printed(0, "Quarantined: cart > pays")
+    expect run_command("quarantine 'cart > adds'") == printed(0, "Waiting for a place: cart > adds")
+    expect run_command("quarantine 'cart > ships'") == refused("no test is named cart > ships")
+    expect run_command("{record} -r b2 PFP") == printed(0, """
+      PASSED: 2 passed, 1 failed, 0 skipped
+
+      Failed in quarantine:
+        cart > pays
+
+      Quarantine (2 of 2):
+        cart > totals  (flaked on 1 revision, clean streak 1)
+        cart > pays  (flaked on 0 revisions, clean streak 0)
+
+      Flaky, but waiting for a place in quarantine:
+        cart > adds  (flaked on 0 revisions, clean streak 1)
+      """)
+
+    expect run_command("{record} -r c3 PPP") == printed(0, """
+      PASSED: 3 passed, 0 failed, 0 skipped
+
+      Quarantine (1 of 2):
+        cart > pays  (flaked on 0 revisions, clean streak 1)
+
+      Earned their way back:
+        cart > adds
+        cart > totals
+      """)
+
+    expect run_command("quarantine 'cart > adds'") == printed(0, "Quarantined: cart > adds")
+    expect run_command("status") == printed(0, """
+      3 tests, 3 runs, 0 outages
+
+      Quarantine (2 of 2):
+        cart > pays  (flaked on 0 revisions, clean streak 1)
+        cart > adds  (flaked on 0 revisions, clean streak 0)
+
+      On probation:
+        cart > totals  (0 clean runs, 0 relapses)
+      """)
+  })
+}
+
+test "naming a flaky test says where it stands by the last cap, and changes nothing"
+    with scenarios {
+  with_tool(() => {
+    expect run_command("record -r a --history kept --evidence 1 PM").exit_code == 0
+    for (cap, line) in [(1, "Quarantined: t1"), (0, "Waiting for a place: t1")] {
+      expect run_command("record -r b --history kept --cap {cap} PP").exit_code == 0
+      before = read_file_bytes("kept")
+      expect run_command("quarantine t1 --history kept") == printed(0, line)
+      expect read_file_bytes("kept") == before
+    }
+  })
+}
+
+test "a test that can't be quarantined by hand leaves the history untouched" with scenarios {
+  with_tool(() => {
+    expect run_command("quarantine t0") == refused(`".flaky-history": no such file or folder`)
+    expect read_file_bytes(".flaky-history") is none
+    expect run_command("quarantine t0 --history PF")
+      == refused("the history file wasn't written by this program")
+    expect read_file("PF") == junit_of("PF")
+
+    for letters in ["FMP", "FFP"] {
+      write_file(letters, junit_of(letters))
+      _ = run_command("record -r {letters} --evidence 1 --broken-after 1 {letters}")
+    }
+
+    before = read_file_bytes(".flaky-history")
+    expect run_command("quarantine t0")
+      == refused("t0 has no pass on record, so it can't be called flaky")
+    expect run_command("quarantine t1")
+      == refused("t1 is broken, so it can't be quarantined until it passes")
+    for names in ["", "t3", "t2 t2"] { expect run_command("quarantine {names}").exit_code == 2 }
+    expect read_file_bytes(".flaky-history") == before
+  })
+}
+
+// The release before `quarantine` saved this. Its first run found t2 to be flaky, and its second
+// t1.
+const history_without_turns = """
+  666c616b7920686973746f72790a2ba9b97a89bf19cf57296c3b8a00948eaa49de34e909f7621fb872382d64c288251f
+  afe937d071eeddd00a600266427430893c11fb351b4c1f4d24550368287bea95dfff815681a102c090f8bb00010000e0
+  00e0408156816002427431893c11fb351b4c1f4d24550368287bea95dfff815681a102c090f8bb000100000200e04101
+  815681a102c090f8bb010100427432893c11fb351b4c1f4d24550368287bea95dfff815681a102c090f8bb0001000001
+  00e04100815681a102c090f8bb0000010a62416141620002
+  """
+
+test "an existing history keeps its order, ahead of a test that's quarantined by hand"
+    with scenarios {
+  with_tool(() => {
+    saved = codec.from_hex(history_without_turns.replace("\n", "")) else panic("expected hex")
+    write_file(".flaky-history", saved)
+    expect run_command("quarantine t0") == printed(0, "Quarantined: t0")
+    expect run_command("status") == printed(0, """
+      3 tests, 2 runs, 0 outages
+
+      Quarantine (3 of 10):
+        t2  (flaked on 1 revision, clean streak 1)
+        t1  (flaked on 1 revision, clean streak 0)
+        t0  (flaked on 0 revisions, clean streak 0)
+      """)
   })
 }

@@ -28,6 +28,15 @@ pub fn of_history(history: History) -> Text {
     + probation_section(history)
 }
 
+// Says where a flaky test stands in the queue.
+pub fn of_place(history: History, name: Str) -> Text {
+  if history.quarantine().has(name) {
+    "Quarantined: {name}\n"
+  } else {
+    "Waiting for a place: {name}\n"
+  }
+}
+
 fn headline(recorded: Recorded) -> Text {
   passed = recorded.results.count((_, outcome) => outcome == :passed)
   failed = recorded.results.count((_, outcome) => outcome.has_failure)

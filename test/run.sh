@@ -47,6 +47,9 @@ cd checkout
 expect_exit 0 "$PROGRAM" record -r 10 --history ../cache/history ../pass.xml
 expect_text out 'Earned their way back:'
 expect_exit 1 "$PROGRAM" record -r 11 --history ../cache/history ../fail.xml
+expect_exit 0 "$PROGRAM" quarantine 'cart > pays' --history ../cache/history
+expect_text out 'Quarantined: cart > pays'
+expect_exit 0 "$PROGRAM" record -r 11 --history ../cache/history ../fail.xml
 expect_exit 0 "$PROGRAM" record -r 1 --history ../cache/new ../pass.xml
 
 expect_exit 2 "$PROGRAM" record -r a missing.xml
@@ -54,3 +57,4 @@ expect_text err 'no such file or folder'
 
 expect_exit 0 "$PROGRAM" --help
 expect_text out usage
+expect_text out 'quarantine NAME'
