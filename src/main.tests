@@ -397,8 +397,7 @@ test "a long series of runs matches the model" (seed: u64) with scenarios {
 }
 
 // Each test is healthy, flaky or broken for a spell, which lets it relapse and come back.
-test "so does a series in which tests get better and worse, and some are forgotten" (seed: u64)
-    with scenarios {
+fn expect_spells_to_match_model(seed: u64, quarantines_by_hand: Bool) {
   with_tool(() => {
     spells = ["PPPPPPPS", "PPPPPPPS", "PMMF", "FFFS"]
     var rng = random.new(seed), model = Model(), spell_of = [2, 2, 2]
@@ -418,9 +417,24 @@ test "so does a series in which tests get better and worse, and some are forgott
         expect run_command("forget t{at}").exit_code == model.forget(at)
       }
 
+      while quarantines_by_hand and rng.below(4) == 0 {
+        at = rng.below(4)
+        result = run_command("quarantine t{at}")
+        expect (result.exit_code, result.stdout) == model.quarantine(at)
+      }
+
       expect run_command("status").stdout == model.status()
     }
   })
+}
+
+test "so does a series in which tests get better and worse, and some are forgotten" (seed: u64)
+    with scenarios {
+  expect_spells_to_match_model(seed, quarantines_by_hand: false)
+}
+
+test "so does one in which some are also quarantined by hand" (seed: u64) with scenarios {
+  expect_spells_to_match_model(seed, quarantines_by_hand: true)
 }
 
 // With the model's options, FFF is an outage alone, but not beside a report that runs t3 and t4.

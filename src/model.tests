@@ -9,6 +9,9 @@ const all_tests = [0, 1, 2, 3, 4]
 
 data Entry { run: Int, revision: Int, passed: Bool, failed: Bool }
 
+// A test that was quarantined by hand, and how many runs there had been by then.
+data Mark { at: Int, runs: Int }
+
 // A report, and the revision that it belongs to. One with a timestamp is the same on them all.
 type Identity = (Text, Int?)
 
@@ -21,6 +24,7 @@ pub type Model {
   logs: List<List<Entry>> = [[], [], [], [], []],
   released_at: Map<Int, Int> = Map(),  // for each test on probation, how long its log was then
   relapses: List<Int> = [0, 0, 0, 0, 0],
+  marks: List<Mark> = [],  // in order, each until its test is released
   runs: Int = 0,
   outages: List<Set<Identity>> = [],  // all the reports that each one gave
 }
@@ -48,10 +52,24 @@ fn strikes(log: [Entry]) -> Int {
 
 type Standing = trusted | suspect | flaky | broken
 
-fn standing(log: [Entry], relapses: Int) -> Standing {
+// How a test stood after this run, and any other commands before the next.
+fn Model.standing_after(self, at: Int, run: Int) -> Standing {
+  log = @logs[at].filter(entry => entry.run <= run)
+  if @marks.first_where(mark => mark.at == at and mark.runs <= run) is some(mark) {
+    has_failed_since = log.any(entry => entry.failed and entry.run > mark.runs)
+    return if has_failed_since and strikes(log) >= 2 { :broken } else { :flaky }
+  }
+
   if evidence(log) == 0 { return :trusted }
-  if evidence(log) < 2 and relapses == 0 { return :suspect }
+  if evidence(log) < 2 and @relapses[at] == 0 { return :suspect }
   if strikes(log) < 2 { :flaky } else { :broken }
+}
+
+fn Model.standing(self, at: Int) -> Standing { @standing_after(at, @runs) }
+
+fn Model.clean_streak(self, at: Int) -> Int {
+  start = @marks.first_where(mark => mark.at == at)?.runs else 0
+  min(streak(@logs[at]), @logs[at].count(entry => entry.run > start))
 }
 
 table streak_needed(relapses: Int) -> Int {
@@ -81,13 +99,16 @@ fn Model.probation(self, at: Int) -> Int? {
 fn Model.flaky(self) -> List<Int> {
   var found = List<Int>()
   for run in 1..=@runs {
-    for at, log in @logs {
-      if standing(log.filter(entry => entry.run <= run), @relapses[at]) == :flaky {
+    marked = @marks.filter(mark => mark.runs == run).map(mark => mark.at)
+    for at in all_tests {
+      if @standing_after(at, run) == :flaky and not marked.has(at) {
         found.push_unique(at)
       } else {
         found.retain(other => other != at)
       }
     }
+
+    found.extend(marked)
   }
 
   found
@@ -111,18 +132,18 @@ pub fn Model.record(edit self, revision: Int, reports: [Text]) -> (Int, List<Tex
       failed: fresh.any(report => letter(report, at) is 'F' | 'M'),
     }
 
-    edit log = @logs[at]
-    if entry.passed or entry.failed { log.push(entry) }
-    if @released_at.has(at) and evidence(log) > 0 {
+    if entry.passed or entry.failed { @logs[at].push(entry) }
+    if @released_at.has(at) and evidence(@logs[at]) > 0 {
       relapsed.push("t{at}")
       @relapses[at] += 1
       _ = @released_at.swap_remove(at)
     }
 
-    if standing(log, @relapses[at]) == :flaky and streak(log) >= streak_needed(@relapses[at]) {
+    if @standing(at) == :flaky and @clean_streak(at) >= streak_needed(@relapses[at]) {
       released.push("t{at}")
-      for edit earlier in log { earlier.failed = false }
-      @released_at[at] = log.size
+      for edit earlier in @logs[at] { earlier.failed = false }
+      @released_at[at] = @logs[at].size
+      @marks.retain(mark => mark.at != at)
     }
 
     if @probation(at) == 4 {
@@ -140,10 +161,23 @@ pub fn Model.record(edit self, revision: Int, reports: [Text]) -> (Int, List<Tex
   )
 }
 
+// Returns the exit code, and what should be printed.
+pub fn Model.quarantine(edit self, at: Int) -> (Int, Text) {
+  if not @logs[at].any(entry => entry.passed) or @standing(at) == :broken { return (2, "") }
+  if @standing(at) != :flaky {
+    @marks.push(Mark { at, runs: @runs })
+    _ = @released_at.swap_remove(at)
+  }
+
+  place = if @flaky().first_items(2).has(at) { "Quarantined" } else { "Waiting for a place" }
+  (0, "{place}: t{at}\n")
+}
+
 // Returns the exit code.
 pub fn Model.forget(edit self, at: Int) -> Int {
   if @logs[at].is_empty() { return 2 }
   @logs[at] = []
+  @marks.retain(mark => mark.at != at)
   @relapses[at] = 0
   _ = @released_at.swap_remove(at)
   0
@@ -164,12 +198,12 @@ pub fn Model.status(self) -> Text {
     text.add(@line(at))
   }
 
-  for place, at in all_tests.filter(each => standing(@logs[each], @relapses[each]) == :broken) {
+  for place, at in all_tests.filter(each => @standing(each) == :broken) {
     if place == 0 { text.add("\nBroken, so no longer excused:\n") }
     text.add("  t{at}  (failed on {strikes(@logs[at])} revisions in a row)\n")
   }
 
-  for place, at in all_tests.filter(each => standing(@logs[each], @relapses[each]) == :suspect) {
+  for place, at in all_tests.filter(each => @standing(each) == :suspect) {
     if place == 0 { text.add("\nUnder suspicion:\n") }
     text.add(@line(at))
   }
@@ -192,5 +226,5 @@ fn Model.line(self, at: Int) -> Text {
     ""
   }
 
-  "  t{at}  (flaked on {revisions}, clean streak {streak(@logs[at])}{goal})\n"
+  "  t{at}  (flaked on {revisions}, clean streak {@clean_streak(at)}{goal})\n"
 }
