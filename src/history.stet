@@ -33,6 +33,9 @@ pub type History {
   claim every method {
     if (old self).has_exact_evidence() { @has_exact_evidence() }
   }
+  claim every method {
+    if (old self).has_no_future_turn() { @has_no_future_turn() }
+  }
 
 pub History is Bytes { is_saved = true }
 
@@ -53,7 +56,7 @@ pub data Recorded {
 }
 
 pub fn History.new() -> History {
-  claim result.tests.is_empty()
+  claim result.tests.is_empty() and result.has_no_future_turn()
   claim result.has_exact_evidence() and every policy: Policy { result.agrees_with(policy) }
 
   History { tests: Map(), revisions: Set(), report_ids: Set(), runs: 0, outages: 0, cap: 0 }
@@ -85,6 +88,13 @@ pub spec fn History.has_exact_evidence(self) -> Bool {
   every name: TestName { @record_of(name).has_exact_evidence() }
 }
 
+// This is what makes the next turn the back of the queue.
+pub spec fn History.has_no_future_turn(self) -> Bool {
+  every name: TestName {
+    (@record_of(name).flaky_since else 0) <= @runs + @turns_by_hand
+  }
+}
+
 // Whether the flaky and broken tests are just those with enough evidence, which after a relapse
 // is any. A new `--evidence` can undo that.
 pub spec fn History.agrees_with(self, policy: Policy) -> Bool {
@@ -93,13 +103,14 @@ pub spec fn History.agrees_with(self, policy: Policy) -> Bool {
   }
 }
 
-// Whether both tests are flaky, and the first one has the earlier turn.
+// Whether both tests are flaky, and the first one has the earlier turn, or the same turn and the
+// earlier name.
 pub spec fn History.was_found_before(self, first: TestName, second: TestName) -> Bool {
   @tests.get(first) is some(a)
     and a.flaky_since is some(earlier)
     and @tests.get(second) is some(b)
     and b.flaky_since is some(later)
-    and earlier < later
+    and (earlier < later or (earlier == later and first < second))
 }
 
 fn History.last_turn(self) -> Turn { @runs + @turns_by_hand }
@@ -129,8 +140,7 @@ proof fn flaky_test_has_passed(history: History, name: TestName) {
   claim if history.is_flaky(name) { history.has_passed(name) }
 
   if history.tests.get(name) is some(record) and record.flaky_since is not none {
-    // Its first piece of evidence is a revision that it passed on.
-    prove record.passed_on.has(record.flaked_on[0])
+    prove not record.passed_on.is_empty()
   }
 }
 
@@ -230,6 +240,17 @@ pub fn History.record(edit self, revision: Str, reports: [Report], policy: Polic
 
   claim if not has_no_news {
     @runs == was.runs + 1 and @outages == was.outages + Int(is_outage(news, policy))
+  }
+
+  // A test that becomes flaky queues behind every one that already was, by a run or by hand.
+  claim if was.has_no_future_turn() {
+    every earlier: TestName {
+      every later: TestName {
+        if was.is_flaky(earlier) and not was.is_flaky(later) and @is_flaky(later) {
+          @was_found_before(earlier, later) == @is_flaky(earlier)
+        }
+      }
+    }
   }
 
   // A revision keeps its number.
@@ -413,12 +434,47 @@ pub fn History.record(edit self, revision: Str, reports: [Report], policy: Polic
 }
 
 // Makes a test flaky whatever its evidence, and puts it at the back of the queue.
-pub fn History.quarantine_by_hand(edit self, name: Str) {
+pub fn History.quarantine_by_hand(edit self, name: TestName) {
+  spec was = old self
+
+  // It's refused for just the tests that may never be excused.
+  claim fails == (not was.has_passed(name) or was.is_broken(name))
+  claim if fails or was.is_flaky(name) { identical(self, old self) }
+
+  // The test's streak starts again and its probation ends, but it keeps all else.
+  claim if succeeds and not was.is_flaky(name) {
+    @record_of(name).is_marked(was.record_of(name), @last_turn())
+  }
+
+  // It queues behind every test that's already flaky.
+  claim if was.has_no_future_turn() and succeeds and not was.is_flaky(name) {
+    @flaky_tests() == was.flaky_tests() + [name]
+  }
+
+  // It never takes another test's place, or changes another test's record.
+  claim if was.has_no_future_turn() {
+    every held in was.quarantine() { @quarantine().has(held) }
+  }
+
+  claim every other: TestName {
+    other == name or identical(@tests.get(other), was.tests.get(other))
+  }
+
+  // It isn't a run.
+  claim identical(self, History { ..old self, tests: @tests, turns_by_hand: @turns_by_hand })
+
   turn = @last_turn() + 1
   edit record = @tests.get(name) else fail Ineligible.unknown
   if record.is_flaky() { return }
   record.mark_flaky(turn)
   @turns_by_hand += 1
+  prove if was.has_no_future_turn() { @flaky_tests() == was.flaky_tests() + [name] } by {
+    same_members_sorted(
+      @flaky_tests(),
+      was.flaky_tests() + [name],
+      (a, b) => @was_found_before(a, b),
+    )
+  }
 }
 
 // A test that no longer runs can't earn its way back, and would hold its place for good. Returns

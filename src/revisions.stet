@@ -21,7 +21,12 @@ pub fn RevisionSet.has(self, revision: Revision) -> Bool {
   @spans.any(span => span.first <= revision <= span.last)
 }
 
-pub fn RevisionSet.is_empty(self) -> Bool { @spans.is_empty() }
+pub fn RevisionSet.is_empty(self) -> Bool {
+  claim result == every revision: Revision { not @has(revision) }
+
+  prove if not @spans.is_empty() { @has(@spans[0].first) }
+  @spans.is_empty()
+}
 
 pub fn RevisionSet.add(edit self, revision: Revision) {
   claim every other: Revision { @has(other) == (other == revision or (old self).has(other)) }

@@ -23,7 +23,9 @@ pub type TrackRecord {
   claim if @is_broken {
     @flaky_since is none and not @passed_on.is_empty() and @clean_streak == 0
   }
-  claim if @probation is not none { @flaked_on.is_empty() }
+  claim if @probation is not none {
+    @flaked_on.is_empty() and @flaky_since is none and not @is_broken
+  }
   claim if @relapses > 0 {
     @flaky_since is not none or @is_broken or @probation is not none
   }
@@ -258,6 +260,18 @@ pub fn TrackRecord.observe(
   }
 
   if is_released { :released } else if is_relapse { :relapsed } else { none }
+}
+
+// Whether this is what quarantining by hand makes of the record `before`.
+pub spec fn TrackRecord.is_marked(self, before: TrackRecord, turn: Turn) -> Bool {
+  @flaky_since == turn
+    and @clean_streak == 0
+    and @probation is none
+    and identical(@passed_on, before.passed_on)
+    and identical(@failed_on, before.failed_on)
+    and @flaked_on == before.flaked_on
+    and @strikes == before.strikes
+    and @relapses == before.relapses
 }
 
 // Makes the test flaky on someone's word, unless it already is.
