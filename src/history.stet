@@ -126,22 +126,8 @@ pub fn History.flaky_tests(self) -> List<TestName> {
   // A test that has only ever failed is never called flaky.
   claim every name in result { @has_passed(name) }
 
-  prove every name: TestName {
-    if @is_flaky(name) { @has_passed(name) }
-  } by {
-    flaky_test_has_passed(self, name)
-  }
-
   found = @tests.filter_map((name, record) => record.flaky_since.map(turn => (turn, copy name)))
   found.sorted().map(((_, name)) => copy name)
-}
-
-proof fn flaky_test_has_passed(history: History, name: TestName) {
-  claim if history.is_flaky(name) { history.has_passed(name) }
-
-  if history.tests.get(name) is some(record) and record.flaky_since is not none {
-    prove not record.passed_on.is_empty()
-  }
 }
 
 // The first flaky tests are in quarantine, and the rest wait for a place.

@@ -24,7 +24,6 @@ pub fn RevisionSet.has(self, revision: Revision) -> Bool {
 pub fn RevisionSet.is_empty(self) -> Bool {
   claim result == every revision: Revision { not @has(revision) }
 
-  prove if not @spans.is_empty() { @has(@spans[0].first) }
   @spans.is_empty()
 }
 
