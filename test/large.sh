@@ -30,6 +30,11 @@ grep -qx 'PASSED: 100000 passed, 100000 failed, 0 skipped' out
 "$PROGRAM" status > out
 grep -qx 'Quarantine (99999 of 100000):' out
 
+# The first of these takes the place that's free, and the second has to wait.
+test "$("$PROGRAM" quarantine 'large > c0 > t3')" = 'Quarantined: large > c0 > t3'
+test "$("$PROGRAM" quarantine 'large > c0 > t1')" = 'Waiting for a place: large > c0 > t1'
+for name in t1 t3; do "$PROGRAM" forget "large > c0 > $name"; done
+
 "$PROGRAM" record -r 6 --clean-runs 1 pass.xml > out
 grep -qx 'Quarantine is empty.' out
 test "$(grep -c '^  large > ' out)" = 99999
