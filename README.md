@@ -36,11 +36,12 @@ The last command exits with 0, and prints:
     Quarantine (1 of 10):
       cart > pays  (flaked on 2 revisions, clean streak 0)
 
-The tenth clean run from here lists the test under "Earned their way back". There are two more
+The tenth clean run from here lists the test under "Earned their way back". There are three more
 commands:
 
-    flaky status                   # lists the tests that are flaky, broken, suspect or on probation
-    flaky forget 'cart > pays'     # frees the place of a test that was deleted or renamed
+    flaky status                    # lists the tests that are flaky, broken, suspect or on probation
+    flaky quarantine 'cart > pays'  # makes a test flaky by hand
+    flaky forget 'cart > pays'      # frees the place of a test that was deleted or renamed
 
 ## The rules
 
@@ -106,6 +107,29 @@ Skips, outages and repeated reports change no probation, relapse or strike, and 
 all. A history from before these rules keeps its quarantine, and starts with none of them. Once this
 release has saved it, an earlier one can't read it.
 
+## Quarantining a test by hand
+
+If you know that a test is flaky before the history does, give its full name to
+`flaky quarantine NAME`, with `--history` if you use that. The test is flaky at once, whatever its
+evidence. It queues behind every test that's already flaky, and ahead of any that comes later. The
+command isn't a run. It exits with 0, and prints one of these, by the last `record`'s `--cap`:
+
+    Quarantined: cart > pays
+    Waiting for a place: cart > pays
+
+The test's clean streak starts again at 0, and it keeps its evidence, strikes and relapses. Any
+probation ends, but that's no relapse. From then on it's like any other flaky test, though its line
+may say `flaked on 0 revisions`. Naming a test that's already flaky changes nothing.
+
+The command gives its reason, exits with 2 and leaves the history untouched if:
+
+- the history is missing or can't be read, or has no test of that name.
+- the test has no pass on record, since one that has only ever failed is never called flaky.
+- the test is broken, which only a pass or `forget` ends.
+
+A history from before this command keeps its order. Once this release has saved it, an earlier one
+can't read it.
+
 ## Repeated reports
 
 A report that has been read before is judged again, but isn't counted again. It has no say in
@@ -170,10 +194,11 @@ and reports with the same id to be one report.
 **Evidence**
 - A test is called flaky only if a report said that it passed.
 - A test's evidence is exactly the revisions on which it has passed, and has failed since its last
-  release, each counted once. A new history starts that way, and `record` and `forget` keep it so.
-- A test that's neither flaky nor broken becomes one of those exactly when new evidence leaves it
-  with at least `--evidence`, or is a relapse. If that option never changes, the flaky and broken
-  tests are always just those with that much, or with any evidence and a relapse.
+  release, each counted once. A new history starts that way, and every command keeps it so.
+- In a run, a test that's neither flaky nor broken becomes one of those exactly when new evidence
+  leaves it with at least `--evidence`, or is a relapse. If that option never changes, and no test
+  is quarantined by hand, the flaky and broken tests are always just those with that much, or with
+  any evidence and a relapse.
 
 **Repeats**
 - Recording reports that have all been read before changes no count. Beside new reports, a repeated
@@ -203,7 +228,19 @@ and reports with the same id to be one report.
 
 **Quarantine**
 - It holds only flaky tests, each once, and never more than the cap. None is broken or on probation.
-- No flaky test waits while a place is free, or while a test that a later run found has one.
+- No flaky test waits while a place is free, or while a test that's behind it in the queue has one.
+- The tests that a run makes flaky queue by name, behind those that already were.
+
+**Quarantining by hand**
+- It's refused for just the tests that are unknown, broken or have no pass on record. A refusal
+  changes nothing, and nor does naming a test that's already flaky.
+- Any other test joins the back of the queue, with a streak of 0 and no probation, and keeps the
+  rest of its record. So by the rules for streaks, only a full streak since then releases it.
+- No other test loses its place or has its record changed, and no run is counted.
+
+What's proved of who queues behind whom, and of keeping a place, takes it that no test's turn in the
+queue is later than the history's last. A new history starts that way, and every command keeps it
+so. For one that an earlier release saved, that's only tested.
 
 **The verdict**
 - Any failure outside quarantine fails the build. A run with no such failure and no outage passes.
@@ -224,13 +261,14 @@ decodes to the same history.
   word. Of that, it's only proved that the worse of two outcomes hides no failure.
 - Telling that two reports have the same bytes, which goes by a hash, finding a timestamp, and
   recording each report under the id that was chosen for it.
-- What's printed, including which tests are listed as broken or on probation, and that the tests
-  found by one run queue by name.
+- What's printed, including which tests are listed as broken or on probation, and the line that
+  `quarantine` prints.
 - Saving the right history, through crashes, power cuts and runs at the same time, and reading one
   that an earlier release saved.
 
 Long series of commands are compared with a plain model.
 
 Each time that a history is read, its checksum is checked, and so is that each piece of evidence has
-a pass and a failure behind it, and that no test is more than one of flaky, broken and on probation.
-That no evidence is missing or doubled isn't checked there.
+a pass and a failure behind it, that each flaky or broken test has a pass, and that no test is more
+than one of flaky, broken and on probation. That no evidence is missing or doubled isn't checked
+there.
