@@ -182,44 +182,50 @@ the history untouched. But if that same `testcase` is otherwise marked as failed
 skipped, that mark stands.
 
 A suite that counts more failures and errors than it lists fails the build. But each failed retry is
-taken as one that it lists. So if your runner doesn't count retries, **a quarantined test's retries
-can hide an error that its suite counts but doesn't list,** and the build passes.
+taken as one that it lists, and so is each `<failure>` of a test that has several. So if your runner
+doesn't count those, **a quarantined test's retries or extra failures can hide an error that its
+suite counts but doesn't list,** and the build passes.
 
 ## What's proved
 
-These are proved of the code that takes reports, once they're parsed and hashed, and updates the
-history. They cover the calls that finish, and take tests with the same full name to be one test,
-and reports with the same id to be one report.
+These rules are proved of the code that updates the history and judges the build, whenever it
+finishes. They have three limits:
+
+- They start from what was read in the reports. Reading is only tested, so a failure or a skip
+  that's missed there is outside these rules.
+- Tests with the same full name are one test.
+- A report with no timestamp is a new report on each revision. There it can count again, even if it
+  was part of an outage.
 
 **Evidence**
 - A test is called flaky only if a report said that it passed.
 - A test's evidence is exactly the revisions on which it has passed, and has failed since its last
   release, each counted once. A new history starts that way, and every command keeps it so.
 - In a run, a test that's neither flaky nor broken becomes one of those exactly when new evidence
-  leaves it with at least `--evidence`, or is a relapse. If that option never changes, and no test
-  is quarantined by hand, the flaky and broken tests are always just those with that much, or with
-  any evidence and a relapse.
+  leaves it with at least `--evidence`, or is a relapse.
+- If `--evidence` never changes and no test is quarantined by hand, a test is flaky or broken
+  exactly when it has that much evidence. After a relapse, any evidence is enough.
 
 **Repeats**
 - Recording reports that have all been read before changes no count. Beside new reports, a repeated
   one has no effect on any test's passes, failures, evidence, streak, probation, relapses or
   strikes.
-- Recording the same reports twice in a row, with the same options, gives the same verdict. The
-  second time names no release or relapse, and leaves the history as it was.
-- Once a timestamped report has been counted, it's a repeat on every revision. So is one that was
-  read on an early revision that the history names. A report with no timestamp is only looked up on
-  the revision that's given.
+- Recording the same reports twice in a row, with the same revision and options, gives the same
+  verdict. The second time names no release or relapse, and leaves the history as it was.
+- Once a timestamped report has been counted, it's a repeat on every revision. That includes one
+  from before timestamps were read, unless its revision had nothing but outages.
 
 **Streaks and release**
 - A run adds at most 1 to a streak, and nothing for a test that didn't pass, such as a skipped one.
-- Outside an outage, a new failure or new evidence ends the streak, and any other new pass adds 1.
+- Unless the new reports are an outage, a new failure or new evidence ends the streak, and any other
+  new pass adds 1.
 - A flaky or broken test is released exactly when a pass leaves its streak at `--clean-runs` or
   more, or at two, four or eight times that after relapses. The list of released tests names just
   those, each once.
 
 **Probation and broken tests**
 - A run changes each test's probation, relapses and strikes, and whether it's broken, by just the
-  rules above. A skip or an outage changes none of them.
+  rules above. A skip changes none of them, and nor do new reports that are an outage.
 - A test relapses only on probation, and only if it has both passed and failed on that run's
   revision. The list of relapsed tests names just those that did, each once.
 - If a test fails in a run, and is broken once that run is recorded, the build doesn't pass.
@@ -238,16 +244,16 @@ and reports with the same id to be one report.
   rest of its record. So by the rules for streaks, only a full streak since then releases it.
 - No other test loses its place or has its record changed, and no run is counted.
 
-What's proved of who queues behind whom, and of keeping a place, takes it that no test's turn in the
-queue is later than the history's last. A new history starts that way, and every command keeps it
-so. For one that an earlier release saved, that's only tested.
+That a test joins the back of the queue, by a run or by hand, and takes no other's place, is proved
+for a history that this release began. For one that an earlier release saved, it's only tested.
 
 **The verdict**
 - Any failure outside quarantine fails the build. A run with no such failure and no outage passes.
 - A run is an outage exactly when its new reports meet both thresholds, or all of its reports
   together do, or it repeats a run that was an outage by its new reports alone.
-- An outage never passes the build, and new reports that are one change no test's record. Nor do
-  they when they're given again: a test that only they ran stays as it was.
+- An outage never passes the build.
+- New reports that are an outage by themselves change no test's record, then or when they're
+  repeated. Other new reports do count, even if repeated ones beside them make the run an outage.
 - `record` exits with the verdict's code once it has saved and printed without an error, and with 2
   if it meets one.
 
@@ -259,8 +265,8 @@ decodes to the same history.
 - Reading the command line, and passing its command, options and files to the code above.
 - Reading XML, which includes naming each test, telling whether it passed and refusing an unknown
   word. Of that, it's only proved that the worse of two outcomes hides no failure.
-- Telling that two reports have the same bytes, which goes by a hash, finding a timestamp, and
-  recording each report under the id that was chosen for it.
+- These parts of spotting a repeat: finding a report's timestamp, comparing its bytes by a hash, and
+  passing what was found to the code above.
 - What's printed, including which tests are listed as broken or on probation, and the line that
   `quarantine` prints.
 - Saving the right history, through crashes, power cuts and runs at the same time, and reading one
@@ -268,7 +274,11 @@ decodes to the same history.
 
 Long series of commands are compared with a plain model.
 
-Each time that a history is read, its checksum is checked, and so is that each piece of evidence has
-a pass and a failure behind it, that each flaky or broken test has a pass, and that no test is more
-than one of flaky, broken and on probation. That no evidence is missing or doubled isn't checked
-there.
+Each time that a history is read, it's refused unless:
+
+- its checksum is right.
+- each piece of evidence has a pass and a failure behind it.
+- each flaky or broken test has a pass.
+- no test is more than one of flaky, broken and on probation.
+
+Missing or doubled evidence isn't looked for there.
