@@ -1094,3 +1094,45 @@ test "an existing history keeps its order, ahead of a test that's quarantined by
       """)
   })
 }
+
+// Writes a report as a runner does for one of its test programs.
+fn declared_report(cases: Str) -> Text {
+  "<?xml version=\"1.0\"?><testsuite name=\"cart\">{cases}</testsuite>\n"
+}
+
+test "a file may hold several whole reports" with scenarios {
+  with_tool(() => {
+    write_file(
+      "whole.xml",
+      """
+        <?xml version="1.0"?><?xml-stylesheet href="junit.xsl"?><testsuite name="cart"><testcase name="adds"/></testsuite>
+        <?xml version="1.0"?><testsuite name="cart"><testcase name="pays"><system-out><![CDATA[<?xml version="1.0"?>]]></system-out></testcase></testsuite>
+        <?xml version="1.0"?><testsuite name="cart" tests="0"></testsuite>
+        """,
+    )
+
+    expect run_command("record -r a whole.xml")
+      == printed(0, "PASSED: 2 passed, 0 failed, 0 skipped\n\nQuarantine is empty.")
+  })
+}
+
+test "a report that stops after its declaration refuses the run, wherever it is in its file"
+    with scenarios {
+  with_tool(() => {
+    adds = declared_report(`<testcase name="adds"/>`)
+    pays = declared_report(`<testcase name="pays"/>`)
+    cut = `<?xml version="1.0"?>`
+    write_file("last.xml", adds + cut)
+    write_file("middle.xml", adds + cut + pays)
+    write_file("first.xml", cut + adds)
+
+    expect run_command("record -r a PP").exit_code == 0
+    before = read_file_bytes(".flaky-history")
+    for name in ["last.xml", "middle.xml", "first.xml"] {
+      expect run_command("record -r b {name}")
+        == refused("{name} isn't a JUnit XML report: an XML declaration has no report after it")
+    }
+
+    expect read_file_bytes(".flaky-history") == before
+  })
+}
