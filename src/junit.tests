@@ -274,6 +274,86 @@ test "a report that was cut short anywhere is refused" {
   }
 }
 
+// What a file of several reports is made of. A piece that has a listing is a whole report.
+table Piece   | xml: Str                                        | listed: Str? {
+  declaration | `<?xml version="1.0"?>`                         | none
+  on_lines    | "<?xml\nversion='1.0'\tencoding='UTF-8' ?>\r\n" | none
+  bare        | "<?XML?>"                                       | none
+  stylesheet  | "<?xml-stylesheet href='junit.xsl'?>"           | none
+  comment     | "<!-- <?xml version='1.0'?> -->"                | none
+  no_tests    | "<testsuites/>"                                 | ""
+  pass        | "<testsuite><testcase name='a'/></testsuite>"   | "a: passed"
+  failure     | "<testsuite><testcase name='b'><error/></testcase></testsuite>" | "b: failed"
+}
+
+fn Piece.is_declaration(self) -> Bool { self is :declaration | :on_lines | :bare }
+
+fn expect_each_declaration_to_need_a_report(pieces: [Piece], start: Str, end: Str) {
+  xml = start + pieces.map(piece => piece.xml).join("") + end
+  is_whole = pieces
+    .split_where(piece => piece.is_declaration())[1..]
+    .all(after => after.any(piece => piece.listed is not none))
+  if is_whole and xml.contains("<testsuite") {
+    listed = pieces.map(piece => "{piece.listed else ""}").filter(line => line != "")
+    expect Set.of(listing(xml)) == Set.of(listed)
+  } else {
+    expect parse(xml) fails InvalidReport { .. }
+  }
+}
+
+test "a file is read exactly when a whole report follows each of its declarations" {
+  pieces = [each(Piece.all), each(Piece.all), each(Piece.all)]
+  for last in Piece.all {
+    expect_each_declaration_to_need_a_report(pieces[..] + [last], "", "")
+  }
+}
+
+test "so is a longer one, even if its reports were wrapped in one suite" (pieces: List<Piece>) {
+  (start, end) = each(
+    ("", ""),
+    ("<testsuites>", "</testsuites>"),
+    ("<?xml version='1.0'?><testsuites>", "</testsuites>"),
+  )
+  expect_each_declaration_to_need_a_report(pieces, start, end)
+}
+
+// Has each kind of markup that could be cut, and take in the start of the next report.
+const commented = """
+  <?xml version="1.0"?>
+  <?xml-stylesheet href="junit.xsl"?>
+  <!DOCTYPE testsuites>
+  <!-- run 17 -->
+  <testsuites>
+    <!-- tests 1 -->
+    <testsuite name='cart'><testcase name="adds"><system-out>ok</system-out></testcase></testsuite>
+  </testsuites>
+  """
+
+test "a report that was cut short anywhere is refused beside whole ones" {
+  (before, after) = (each("", commented), each("", commented))
+  expect listing(concat([before, commented, after])) == ["cart > adds: passed"]
+  for report in [commented, nested] {
+    for size in 1..report.size {
+      expect parse(concat([before, report.bytes[..size], after])) fails InvalidReport { .. }
+    }
+  }
+}
+
+test "a declaration that's quoted in a test's output begins no report" {
+  quote = each(
+    "<?xml version='1.0'?>",
+    "<?xml version='1.0'?><order/><?xml version='1.0'?>",
+    "<?php echo '<?xml version=\"1.0\"?>';",
+    "&lt;?xml version='1.0'?&gt;",
+    "<![CDATA[<?xml version='1.0'?>]]>",
+    "<![CDATA[<?xml version='1.0'?><a><![CDATA[b]]]]><![CDATA[></a>]]>",
+    "<!-- <?xml version='1.0'?> -->",
+  )
+  output = "<system-out>{quote}</system-out>"
+  expect listing("<testsuite><testcase name='t'>{output}{quote}</testcase>{output}</testsuite>")
+    == ["t: passed"]
+}
+
 test "a damaged report causes no panic or hang" (position: u16, byte: u8) {
   var damaged = copy nested.bytes
   damaged[Int(position) % damaged.size] = byte
