@@ -1,6 +1,10 @@
 # Notes
 
 ## Open questions
+- **Should a CDATA section that quotes a report be refused?** Taken as no, since a declaration in a
+  test's output begins no report. But a report that's cut inside such a section can look just the
+  same, if the next report in its file has one as deep. That's well-formed XML, and gets past rule
+  20.
 - **May a test with no pass on record be quarantined by hand?** Taken as no, so `quarantine` refuses
   it with exit code 2. It was asked to work "whatever its evidence", but rule 1 and SPEC.md say that
   a test that has only ever failed is never called flaky.
@@ -33,6 +37,7 @@
 17. Skips, outages and repeated reports change no probation, relapse or strike.
 18. Quarantining a test by hand never takes another test's place, or changes another test's record.
 19. A test that was made flaky by hand is released only by a full streak of clean runs since then.
+20. An XML declaration with no whole report after it never passes the build.
 
 ## Other rules
 - The files of one command are one run. A pass in one file and a failure in another are evidence, so
@@ -90,5 +95,7 @@
   among those that it lists.
 - A run with no tests, or with any report that can't be read, is refused whole. One whose tests
   were all skipped passes.
+- A declaration that's directly inside a suite needs a whole suite after it too, as when joined
+  reports are wrapped in `testsuites`. One inside a test or any other element is taken as quoted.
 - Revisions are compared as text, without spaces around them, so a short hash isn't the long one.
 - Only `record` creates a history, and one that can't be read is never replaced.

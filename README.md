@@ -130,6 +130,17 @@ The command gives its reason, exits with 2 and leaves the history untouched if:
 A history from before this command keeps its order. Once this release has saved it, an earlier one
 can't read it.
 
+## Several reports in one file
+
+A file may hold several reports, one after another. Each XML declaration has to be followed by a
+whole report, even one with no tests, before the next declaration or the file's end. Otherwise
+`record` names the file, exits with 2 and leaves the history untouched. A stylesheet line, or a
+declaration that's quoted in a test's output, begins no report.
+
+A report that's cut inside a CDATA section can look as if it quotes the next one, and then neither
+the cut nor the quoted part is noticed. A cut can also be missed if the next report has no
+declaration. Separate files have neither limit.
+
 ## Repeated reports
 
 A report that has been read before is judged again, but isn't counted again. It has no say in

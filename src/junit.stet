@@ -36,6 +36,7 @@ type Reader {
   scopes: List<Scope> = [],
   results: Results = Results(),
   has_root: Bool = false,
+  awaits_report: Bool = false,  // after a declaration, until a suite opens
   is_timestamped: Bool = false,
 }
 
@@ -47,12 +48,27 @@ pub fn parse(contents: [u8]) -> Parsed {
   xml_tags.each_tag(system.decode_file_name(contents), tag => match tag {
     :open(element) => reader.open(element)
     :close => reader.close()
+    :declaration => reader.begin_report()
   }) catch scan.ParseError(e) {
     fail InvalidReport { reason: "line {e.line}: {e.message}" }
   }
 
   if not reader.has_root { fail InvalidReport { reason: "it's empty" } }
+  reader.refuse_missing_report()
   Parsed { results: reader.results, is_timestamped: reader.is_timestamped }
+}
+
+// A declaration that's inside anything but suites is quoted in a test's output.
+fn Reader.begin_report(edit self) {
+  if not @scopes.all(scope => scope.kind == :suite) { return }
+  @refuse_missing_report()
+  @awaits_report = true
+}
+
+fn Reader.refuse_missing_report(self) {
+  if @awaits_report {
+    fail InvalidReport { reason: "an XML declaration has no report after it" }
+  }
 }
 
 fn Reader.open(edit self, element: Element) {
@@ -61,6 +77,7 @@ fn Reader.open(edit self, element: Element) {
     fail InvalidReport { reason: "expected <testsuites> or <testsuite>, not <{element.name}>" }
   }
 
+  if scope.kind == :suite { @awaits_report = false } else { @refuse_missing_report() }
   if scope.kind != :other { scope.origin = @origin_of(element) }
   if scope.kind == :suite and element.attribute("timestamp") != "" { @is_timestamped = true }
   @has_root = true
@@ -79,6 +96,7 @@ fn Reader.origin_of(self, element: Element) -> Origin {
 }
 
 fn Reader.close(edit self) {
+  @refuse_missing_report()
   scope = @scopes.pop() else panic("only an open element is closed")
   if scope.kind == :test_case {
     name = @name_of(scope.origin, scope.names)

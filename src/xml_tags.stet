@@ -1,9 +1,10 @@
-// Reads the tags of an XML document. It's strict about their nesting, so that a file that was cut
-// short is refused. It skips the text between them, where runners put whatever a test printed.
+// Reads the tags of one or more XML documents. It's strict about their nesting, so that one that
+// was cut short is refused. It skips the text between them, where runners put whatever a test
+// printed.
 import scan { Scanner }
 
 pub type Element { pub readonly name: Str, attributes: List<(Str, Str)> }
-pub type Tag = open(Element) | close
+pub type Tag = open(Element) | close | declaration
 
 const name_ends = ascii_set(" \t\r\n<>/=\"'")
 
@@ -24,8 +25,13 @@ pub fn each_tag<E>(text: Str, handle: fn(Tag) fails E) {
     }
 
     if scanner.is_at_end() { break }
-    if skip_other_markup(edit scanner) { continue }
-    if scanner.eat("</") {
+    if skip_other_markup(edit scanner) is some(markup) {
+      if runs_into_next_document(markup, is_in_element: not open_names.is_empty()) {
+        fail scanner.error_at(start + between.size, "this is cut short by the next XML declaration")
+      }
+
+      if is_declaration(markup) { handle(:declaration) }
+    } else if scanner.eat("</") {
       expected = open_names.pop() else fail scanner.error("this tag closes nothing")
       if read_name(edit scanner) != expected { fail scanner.error("expected </{expected}>") }
       scanner.expect_token(">")
@@ -42,17 +48,31 @@ pub fn each_tag<E>(text: Str, handle: fn(Tag) fails E) {
   if open_names.last() is some(name) { fail scanner.error("the file ends before </{name}>") }
 }
 
-// Skips a comment, a CDATA section or a declaration, and returns whether there was one.
-fn skip_other_markup(edit scanner: Scanner) -> Bool {
+// Skips and returns a comment, a CDATA section, an instruction or a declaration, if one is next.
+fn skip_other_markup(edit scanner: Scanner) -> Str? {
+  offset = scanner.offset()
   for (start, end) in [("<!--", "-->"), ("<![CDATA[", "]]>"), ("<?", "?>"), ("<!DOCTYPE", ">")] {
     if scanner.eat(start) {
       _ = scanner.eat_until_text(end)
       scanner.expect_token(end)
-      return true
+      return scanner.text_since(offset)
     }
   }
 
-  false
+  none
+}
+
+// An instruction whose name only begins this way, such as <?xml-stylesheet ...?>, isn't one.
+fn is_declaration(markup: Str) -> Bool {
+  markup.first_bytes(5).equals_no_case_ascii("<?xml")
+    and markup.get(5) is some(' ' | '\t' | '\r' | '\n' | '?')
+}
+
+// Markup that was cut short takes in the start of the next document, and so may seem whole. A
+// comment then ends with a later one. Other markup inside an element may just be quoting XML.
+fn runs_into_next_document(markup: Str, is_in_element: Bool) -> Bool {
+  (_, some(after_declaration)) = markup[1..].cut_text("<?xml") else return false
+  if markup.starts_with("<!--") { after_declaration.contains("<!--") } else { not is_in_element }
 }
 
 fn read_name(edit scanner: Scanner) -> Str {
