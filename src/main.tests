@@ -1136,3 +1136,32 @@ test "a report that stops after its declaration refuses the run, wherever it is 
     expect read_file_bytes(".flaky-history") == before
   })
 }
+
+const unexplained = "the runner exited with 1, but its reports show no failure"
+
+test "a runner that failed without showing a failure refuses the run" with scenarios {
+  with_tool(() => {
+    write_file(
+      "pass.xml",
+      """
+        <testsuite name="cart" failures="0">
+          <testcase name="adds"/>
+          <testcase name="pays"><skipped/></testcase>
+        </testsuite>
+        """,
+    )
+
+    expect run_command("record -r b --runner-exit 1 pass.xml") == refused(unexplained)
+    expect run_command("record -r b --runner-exit 1 none") == refused(unexplained)
+    expect read_file_bytes(".flaky-history") is none
+
+    expect run_command("record -r b --runner-exit 0 pass.xml").exit_code == 0
+    before = read_file_bytes(".flaky-history")
+    expect run_command("record -r b --cap 1 --runner-exit 1 pass.xml") == refused(unexplained)
+    for bad in ["256", "-1", "x", "''"] {
+      expect run_command("record -r b --runner-exit {bad} PF").exit_code == 2
+    }
+
+    expect read_file_bytes(".flaky-history") == before
+  })
+}
