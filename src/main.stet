@@ -6,7 +6,7 @@ import ./history { History }
 import ./history_file { UnreadableHistory }
 import ./junit { InvalidReport, UnknownOutcome }
 import ./policy { Count, Percent, Policy, Positive }
-import ./reports { Fingerprint, Report, Results }
+import ./reports { Fingerprint, Report, Results, fails_in }
 import ./summary
 import ./track_record { Ineligible }
 
@@ -31,6 +31,7 @@ const defaults = Policy {}
 
 data RecordOptions {
   revision: RevisionName,    // the revision of the code that was tested
+  runner_exit: u8 = 0,       // the test runner's exit code, which a failure has to explain
   cap: Size = defaults.cap,  // the most tests in quarantine
   // a test is flaky once it has both passed and failed on N revisions
   evidence: Positive = defaults.evidence,
@@ -45,7 +46,10 @@ data RecordOptions {
 }
 
 Options is cli.Cli { history as "--history FILE", command as "COMMAND" }
-RecordOptions is cli.Cli { revision as "-r --revision REV" }
+
+RecordOptions is cli.Cli {
+  revision as "-r --revision REV", runner_exit as "--runner-exit CODE"
+}
 
 type Refusal { message: Text }
 
@@ -85,6 +89,13 @@ fn record(history_path: Path, files: [cli.File], options: RecordOptions) -> u8 {
   }
 
   claim if succeeds { io.update returned _ and io.write_stdout returned _ }
+
+  // If the runner failed, a run is neither recorded nor judged unless a report shows a failure.
+  claim before History.record(_, _, reports, _) {
+    options.runner_exit == 0 or any report in reports {
+      any name, _ in report.results { fails_in(report.results, name) }
+    }
+  }
 
   revision = options.revision.trim()
   given = files.map(file => read_report(file))

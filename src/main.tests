@@ -1165,3 +1165,38 @@ test "a runner that failed without showing a failure refuses the run" with scena
     expect read_file_bytes(".flaky-history") == before
   })
 }
+
+table Shard | report: Str                                   | shows_failure: Bool {
+  empty     | "<testsuites/>"                               | false
+  pass      | "<testsuite><testcase name='a'/></testsuite>" | false
+  skip      | "<testsuite><testcase name='b' status='skipped'/></testsuite>" | false
+  failure   | "<testsuite><testcase name='a'><failure/></testcase></testsuite>" | true
+  retry     | "<testsuite><testcase name='b'><flakyFailure/></testcase></testsuite>" | true
+  cached    | "<testsuite timestamp='1'><testcase name='a' status='error'/></testsuite>" | true
+  stray     | "<testsuite><error/></testsuite>"             | true
+  counted   | "<testsuite failures='1'/>"                   | true
+}
+
+// One history is told the runner's code, and the other gets just the runs that have to be accepted.
+test "the runner's code refuses just the runs that don't explain it, and changes no other" (
+  seed: u64,
+) with scenarios {
+  with_tool(() => {
+    for shard in Shard.all { write_file(shard.name, shard.report) }
+    var rng = random.new(seed)
+    for step in 0..24 {
+      given = List.filled_by(1 + rng.below(3), _ => Shard.all[rng.below(Shard.all.size)])
+      code = [0, 1, 255, rng.below(256)][rng.below(4)]
+      names = given.map(shard => shard.name).join(" ")
+      command = "record --evidence 1 --outage-failures {1 + rng.below(3)} -r {step / 6} {names}"
+      result = run_command("{command} --history told --runner-exit {code}")
+      if code == 0 or given.any(shard => shard.shows_failure) {
+        expect result == run_command("{command} --history untold")
+      } else {
+        expect result == refused("the runner exited with {code}, but its reports show no failure")
+      }
+
+      expect read_file_bytes("told") == read_file_bytes("untold")
+    }
+  })
+}
