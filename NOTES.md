@@ -27,7 +27,8 @@
    passes while it's broken, or when it's quarantined by hand, and no sooner. The same run may break
    or release it. A revision is evidence only once between releases.
 10. A run adds at most 1 to a streak, and a new failure outside an outage ends it.
-11. A run with no outage and no failure outside quarantine passes.
+11. A run with no outage and no failure outside quarantine passes, unless it's refused with exit
+    code 2.
 12. Repeating a command, with no other in between, repeats its verdict.
 13. A build never passes with a test whose only outcome is an unknown word.
 14. A broken test's failure never passes the build, and only a pass or `forget` ends its being
@@ -38,6 +39,7 @@
 18. Quarantining a test by hand never takes another test's place, or changes another test's record.
 19. A test that was made flaky by hand is released only by a full streak of clean runs since then.
 20. An XML declaration with no whole report after it never passes the build.
+21. A run whose runner is said to have failed never passes unless its reports show a failure.
 
 ## Other rules
 - The files of one command are one run. A pass in one file and a failure in another are evidence, so

@@ -6,15 +6,28 @@ those that break for real.
 
     stet build    # writes tmp/main. Put that on your PATH as flaky
 
-In CI, run all of your tests, including those in quarantine, and let the exit code of
-`flaky record --revision COMMIT REPORT...` decide the build. Keep the history between builds. It's
-`.flaky-history`, or the file that `--history` names.
+In CI, run all of your tests, including those in quarantine. Give `record` the runner's exit code
+and its reports, and let the exit code of `record` decide the build:
+
+    code=0
+    run-your-tests || code=$?
+    flaky record --revision "$COMMIT" --runner-exit "$code" reports/*.xml
+
+Keep the history between builds. It's `.flaky-history`, or the file that `--history` names.
+
+`--runner-exit` is from 0 to 255, and 0 by default. If it isn't 0 and the reports show no failure at
+all, `record` exits with 2 and leaves the history untouched. Retries, failures outside any test and
+failures in repeated reports all count as shown. Otherwise the option changes nothing.
+
+**Even a quarantined failure explains the runner's code, so the runner must never stop at its first
+failure.** If it did, the build could pass with the later tests never run. Cargo, for one, needs
+`--no-fail-fast`.
 
 | Exit code | Meaning |
 |-|-|
 | 0 | The build passes: nothing failed outside quarantine. |
 | 1 | The build fails. |
-| 2 | An error, such as a report that's cut short, an unknown outcome or a damaged history. It's safe to run again. |
+| 2 | An error, such as a report that's cut short, an unknown outcome, a runner that failed with no failure shown, or a damaged history. It's safe to run again. |
 | 3 | An outage: nearly everything failed. |
 
 ## Try it
@@ -45,7 +58,7 @@ commands:
 
 ## The rules
 
-Give `record` the same options each time.
+Give `record` the same values for these each time.
 
 | Option | Default | Rule |
 |-|-|-|
@@ -265,6 +278,8 @@ for a history that this release began. For one that an earlier release saved, it
 - An outage never passes the build.
 - New reports that are an outage by themselves change no test's record, then or when they're
   repeated. Other new reports do count, even if repeated ones beside them make the run an outage.
+- If `--runner-exit` isn't 0, a run is only recorded or judged if one of its reports shows a failure.
+  That the option refuses no other run, and changes nothing else, is only tested.
 - `record` exits with the verdict's code once it has saved and printed without an error, and with 2
   if it meets one.
 

@@ -100,6 +100,13 @@ fn record(history_path: Path, files: [cli.File], options: RecordOptions) -> u8 {
   revision = options.revision.trim()
   given = files.map(file => read_report(file))
 
+  shows_failure = given.any(((_, results)) => results.any((_, outcome) => outcome.has_failure))
+  if options.runner_exit != 0 and not shows_failure {
+    fail Refusal {
+      message: "the runner exited with {options.runner_exit}, but its reports show no failure",
+    }
+  }
+
   // A runner that broke before its first test mustn't pass the build.
   if given.all(((_, results)) => results.is_empty()) {
     fail Refusal { message: "the run has no tests" }
