@@ -1200,3 +1200,40 @@ test "the runner's code refuses just the runs that don't explain it, and changes
     }
   })
 }
+
+fn refused_revision(revision: Str) -> CommandResult {
+  refused("the revision {revision} ends in .xml, like a report. Was the revision left out?")
+}
+
+test "a revision that's unset doesn't swallow the first report" with scenarios {
+  with_tool(() => {
+    write_file("fail.xml", junit_of("PF"))
+    write_file("pass.xml", junit_of("PP"))
+    expect run_command("record -r fail.xml pass.xml") == refused_revision("fail.xml")
+    expect run_command("record -r fail.xml").exit_code == 2
+    expect read_file_bytes(".flaky-history") is none
+  })
+}
+
+// A release that took any revision saved this. cart > pays passed and failed on "fail.xml".
+const history_with_xml_revision = """
+  666c616b7920686973746f72790abb6606b68abf19cf57296c3b8a00948eaa71cf49de34e909f7621fb78c3db1b8bd03
+  d41f20e8d1354bdf05fc0a6001624b63617274203e2070617973893c11fb351b4c1f4d24550368287bea95dfff815681
+  a102c090f8bb00000000e000e04100815681a102c090f8bb0000000a0061486661696c2e786d6c0002
+  """
+
+test "a history with a revision that ends in .xml still opens, and keeps its evidence"
+    with scenarios {
+  with_tool(() => {
+    saved = codec.from_hex(history_with_xml_revision.replace("\n", "")) else panic("expected hex")
+    write_file(".flaky-history", saved)
+    write_file("retry", declared_report("<testcase name='pays'><flakyFailure/></testcase>"))
+    expect run_command("record -r a retry").exit_code == 0
+    expect run_command("status") == printed(0, """
+      1 test, 3 runs, 0 outages
+
+      Quarantine (1 of 10):
+        cart > pays  (flaked on 2 revisions, clean streak 0)
+      """)
+  })
+}
