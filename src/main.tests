@@ -1237,3 +1237,27 @@ test "a history with a revision that ends in .xml still opens, and keeps its evi
       """)
   })
 }
+
+test "no report that's named as XML is taken for a revision, however that's written"
+    with scenarios {
+  with_tool(() => {
+    stem = each("fail", "", "out/TEST-a.b", "é a")
+    option = each("-r ", "--revision=")
+    write_file("pass.xml", junit_of("PP"))
+    expect run_command("record -r a pass.xml").exit_code == 0
+    before = read_file_bytes(".flaky-history")
+    for ending in [".xml", ".XML", ".Xml", ".xML"] {
+      for (start, end) in [("", ""), (" ", "  "), ("\t", "\r\n")] {
+        expect run_command("record {option}'{start}{stem}{ending}{end}' pass.xml")
+          == refused_revision(stem + ending)
+      }
+    }
+
+    expect read_file_bytes(".flaky-history") == before
+
+    // Nothing else is refused, even if it names a file.
+    for revision in ["{stem}xml", "{stem}.xml.1", "{stem}.xmlx", "{stem}.xml a", "PF"] {
+      expect run_command("record {option}'{revision}' pass.xml").exit_code == 0
+    }
+  })
+}
