@@ -100,4 +100,5 @@
 - A declaration that's directly inside a suite needs a whole suite after it too, as when joined
   reports are wrapped in `testsuites`. One inside a test or any other element is taken as quoted.
 - Revisions are compared as text, without spaces around them, so a short hash isn't the long one.
+- A `record` with no report is refused for that, before its revision is checked for `.xml`.
 - Only `record` creates a history, and one that can't be read is never replaced.

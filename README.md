@@ -23,6 +23,12 @@ failures in repeated reports all count as shown. Otherwise the option changes no
 failure.** If it did, the build could pass with the later tests never run. Cargo, for one, needs
 `--no-fail-fast`.
 
+Keep the quotes around the revision. Without them, an empty `$COMMIT` can make the next report's
+name the revision, and that report isn't read. So `record` refuses a revision that ends in `.xml`,
+in either case and ignoring spaces around it. It names the revision, exits with 2 and leaves the
+history untouched. **Other file names aren't caught.** A history that already holds such a revision
+still opens.
+
 | Exit code | Meaning |
 |-|-|
 | 0 | The build passes: nothing failed outside quarantine. |

@@ -97,7 +97,14 @@ fn record(history_path: Path, files: [cli.File], options: RecordOptions) -> u8 {
     }
   }
 
+  // If a script's revision is unset, the first report takes its place, and would never be read.
   revision = options.revision.trim()
+  if revision.lower_ascii().ends_with(".xml") {
+    fail Refusal {
+      message: "the revision {revision} ends in .xml, like a report. Was the revision left out?",
+    }
+  }
+
   given = files.map(file => read_report(file))
 
   shows_failure = given.any(((_, results)) => results.any((_, outcome) => outcome.has_failure))
