@@ -1261,3 +1261,68 @@ test "no report that's named as XML is taken for a revision, however that's writ
     }
   })
 }
+
+test "a test that's marked <skip/> doesn't earn its way back" with scenarios {
+  with_tool(() => {
+    write_file("retry", declared_report("<testcase name='pays'><flakyFailure/></testcase>"))
+    write_file(
+      "skip",
+      "<testsuite name='cart' skipped='1'><testcase name='pays'><skip/></testcase></testsuite>",
+    )
+
+    expect run_command("record -r a --evidence 1 retry").exit_code == 0
+    for revision in 1..=10 {
+      expect run_command("record -r {revision} skip") == printed(0, """
+        PASSED: 0 passed, 0 failed, 1 skipped
+
+        Quarantine (1 of 10):
+          cart > pays  (flaked on 1 revision, clean streak 0)
+        """)
+    }
+  })
+}
+
+test "a retry explains the runner's code, and marks count with a prefix or in capitals"
+    with scenarios {
+  with_tool(() => {
+    adds = "<testcase name='adds'/>"
+    write_file("whole.xml", declared_report(adds) + declared_report("<testcase name='pays'/>"))
+    write_file(
+      "retry.xml",
+      declared_report("{adds}<testcase name='pays'><flakyFailure/></testcase>"),
+    )
+    write_file(
+      "marks.xml",
+      """
+        <testsuite name="cart" xmlns:j="urn:junit" skipped="2">
+          <testcase name="adds"><j:failure/></testcase>
+          <testcase name="pays"><skip/></testcase>
+          <testcase name="ships"><attachments/></testcase>
+          <testcase name="taxes"><Ignored/></testcase>
+        </testsuite>
+        """,
+    )
+
+    quarantine = "Quarantine (1 of 10):\n  cart > pays  (flaked on 1 revision, clean streak 0)"
+    expect run_command("record -r a whole.xml").exit_code == 0
+    expect run_command("record -r c --runner-exit 101 --evidence 1 retry.xml") == printed(0, """
+      PASSED: 1 passed, 1 failed, 0 skipped
+
+      Failed in quarantine:
+        cart > pays
+
+      {quarantine}
+      """)
+
+    expect run_command("record -r d --clean-runs 1 marks.xml") == printed(1, """
+      FAILED: 1 passed, 1 failed, 2 skipped
+
+      Failed outside quarantine:
+        cart > adds
+
+      {quarantine}
+      """)
+
+    expect run_command("status") == printed(0, "3 tests, 3 runs, 0 outages\n\n{quarantine}")
+  })
+}
