@@ -231,6 +231,84 @@ test "a suite fails by itself exactly when it counts more failures than it lists
   expect (results.get(stray_failure) == :failed) == (failures + errors > listed)
 }
 
+// Each name that marks a test, and the usual child that means the same.
+fn marks() -> List<(Text, Statement)> {
+  var all = List<(Text, Statement)>()
+  for name in failure_words[..] + ["rerunFailure", "rerunError"] { all.push((name, :failure)) }
+  for name in ["flakyFailure", "flakyError"] { all.push((name, :retry)) }
+  for name in skip_words { all.push((name, :skip)) }
+  all
+}
+
+// Writes an element with this name in several ways.
+fn spellings(name: Str) -> List<Text> {
+  capitalized = name[..1].upper_ascii() + name[1..]
+  var elements = List<Text>()
+  for prefix in ["", "j:", "JUnit4:", "a:b:", "skipped:", "failure:"] {
+    for word in ["{name}", name.lower_ascii(), name.upper_ascii(), capitalized] {
+      tag = prefix + word
+      elements.extend(["<{tag}/>", "<{tag} message='m'>why<stackTrace/></{tag}>"])
+    }
+  }
+
+  elements
+}
+
+// What's read of a test with these children, or none if its report is refused.
+fn reading(children: Str, status: Str, failures: Int) -> List<Text>? {
+  test_case = "<testcase name='t' status='{status}'>{children}</testcase>"
+  listing("<testsuite failures='{failures}'>{test_case}</testsuite>") catch UnknownOutcome(_) {
+    none
+  }
+}
+
+// Expects the child to mean just what the usual one does, whatever else the report says.
+fn expect_to_mean(child: Str, usual: Statement) {
+  for status in ["", "passed", "skipped", "crashed"] {
+    for other in Statement.all {
+      for failures in 0..3 {
+        expected = reading(usual.child + other.child, status, failures)
+        expect reading(child + other.child, status, failures) == expected
+        expect reading(other.child + child, status, failures) == expected
+      }
+    }
+  }
+}
+
+test "a child that marks a skip or a failure means that, with any prefix and in either case" {
+  (name, usual) = marks()[each(0..marks().size)]
+  for child in spellings(name) {
+    expect outcome_with(child) != :passed
+    expect_to_mean(child, usual)
+  }
+}
+
+test "a test's other children say nothing" {
+  name = each("ok", "passed", "attachments", "system-err", "failures", "unskipped", "crashed")
+  for child in spellings(name) { expect_to_mean(child, :pass) }
+}
+
+test "only the usual children count deeper in a test, or in a suite" {
+  usual = [
+    "failure", "error", "rerunFailure", "rerunError", "flakyFailure", "flakyError", "skipped",
+  ]
+  (name, _) = marks()[each(0..marks().size)]
+  for tag in ["{name}", name.upper_ascii(), "j:{name}"] {
+    expect outcome_with("<system-out><{tag}/></system-out>")
+      == if usual.has(tag) { outcome_with("<{tag}/>") } else { :passed }
+
+    results = parse("<testsuite><{tag}/><testcase name='t'/><{tag}/></testsuite>").results
+    expect results["t"] == :passed
+    expect results.has(stray_failure) == (usual.has(tag) and tag != "skipped")
+  }
+}
+
+test "no other attribute of a test or of its suite changes its outcome" {
+  said = each("ignored='true'", "failure='boom'", "skipped='1'", "j:status='failed'")
+  suite = "<testsuite status='{each("failed", "skipped")}' {said}>"
+  expect listing("{suite}<testcase name='t' {said}/></testsuite>") == ["t: passed"]
+}
+
 test "a test that's only quoted isn't a pass" {
   (start, end) = each(("<!--", "-->"), ("<![CDATA[", "]]>"), ("<?note", "?>"))
   expect listing("<testsuite>{start} > <testcase name='t'/> {end}</testsuite>") == []
