@@ -40,6 +40,7 @@
 19. A test that was made flaky by hand is released only by a full streak of clean runs since then.
 20. An XML declaration with no whole report after it never passes the build.
 21. A run whose runner is said to have failed never passes unless its reports show a failure.
+22. A child that marks a skip or a failure is never read as a clean run.
 
 ## Other rules
 - The files of one command are one run. A pass in one file and a failure in another are evidence, so
@@ -91,7 +92,9 @@
   package `cart` is named like suite `cart` in no package, and package `x` like file `x`.
 - `testsuites` can give its tests a `package` or a `file`, though its name is left out. A relative
   `file` is compared as text, so `./a.js` isn't `a.js`.
-- An `error` is a failure, and a failure outweighs a skip.
+- A child's prefix is all of its name up to the last colon.
+- Deeper in a test than its own children, only the usual children's exact names count. That goes for
+  a suite's own `failure` or `error` too, and `testcase` and the suites have to be spelled exactly.
 - A suite with an error of its own, or that counts more failures than it lists, fails the build as
   "(failure outside any test)", after its package, file and suites. Each retry's failure counts
   among those that it lists.

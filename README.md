@@ -209,12 +209,24 @@ A test's outcome is the worst of what its children say, such as `<failure>`, `<f
 
 Any other word refuses the whole run with exit code 2, naming the report and the word, and leaves
 the history untouched. But if that same `testcase` is otherwise marked as failed, retried or
-skipped, that mark stands.
+skipped, that mark stands. A test that's marked both skipped and failed has failed.
+
+The name of a test's direct child is read without any prefix, and in either case:
+
+| Outcome | Children |
+|-|-|
+| A failure | `rerunFailure`, `rerunError`, or a word for a failure, as in `<error>` or `<j:failure>` |
+| A failure, and a pass on a retry | `flakyFailure`, `flakyError` |
+| A skip | A word for a skip, as in `<skipped>`, `<skip>` or `<Ignored>` |
+
+Other children say nothing. **No other attribute of a test, and no mark on its suite, changes that
+test's outcome.** So a test with just `ignored="true"` has passed, and so has a plain test in a
+suite that's marked as skipped.
 
 A suite that counts more failures and errors than it lists fails the build. But each failed retry is
-taken as one that it lists, and so is each `<failure>` of a test that has several. So if your runner
-doesn't count those, **a quarantined test's retries or extra failures can hide an error that its
-suite counts but doesn't list,** and the build passes.
+taken as one that it lists, and so is each child that marks a failure, if a test has several. So if
+your runner doesn't count those, **a quarantined test's retries or extra failures can hide an error
+that its suite counts but doesn't list,** and the build passes.
 
 ## What's proved
 

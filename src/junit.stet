@@ -72,7 +72,7 @@ fn Reader.refuse_missing_report(self) {
 }
 
 fn Reader.open(edit self, element: Element) {
-  var scope = scope_of(element)
+  var scope = scope_of(element, parent: @scopes.last()?.kind)
   if @scopes.is_empty() and scope.kind != :suite {
     fail InvalidReport { reason: "expected <testsuites> or <testsuite>, not <{element.name}>" }
   }
@@ -138,7 +138,7 @@ fn Origin.relative_file(self) -> Str {
   if is_absolute { "" } else { @file }
 }
 
-fn scope_of(element: Element) -> Scope {
+fn scope_of(element: Element, parent: Kind?) -> Scope {
   match element.name {
     // This one's name is left out, since it tends to name the run.
     "testsuites" => Scope { kind: :suite, declared_failures: declared_failures(element) }
@@ -148,7 +148,8 @@ fn scope_of(element: Element) -> Scope {
       declared_failures: declared_failures(element),
     }
     "testcase" => test_scope(element)
-    else => scope_stating(outcome_of_child(element.name))
+    name if parent == :test_case => scope_stating(outcome_of_child(name))
+    name => scope_stating(outcome_of_element(name))
   }
 }
 
@@ -183,7 +184,18 @@ table outcome_of_word(word: Str) -> Outcome? {
   else                                   => none
 }
 
-table outcome_of_child(name: Str) -> Outcome {
+// A test's own child may have a prefix, be in either case, or be named by a word for its outcome.
+fn outcome_of_child(name: Str) -> Outcome {
+  word = (name.cut_last(':').1 else name).lower_ascii()
+  match word {
+    "rerunfailure" | "rerunerror" => :failed
+    "flakyfailure" | "flakyerror" => :mixed
+    else => outcome_of_word(word) else :passed
+  }
+}
+
+// Elsewhere only these exact names count, since a test's output may hold any XML.
+table outcome_of_element(name: Str) -> Outcome {
   "failure" or "error" or "rerunFailure" or "rerunError" => :failed
   "flakyFailure" or "flakyError" => :mixed
   "skipped"                      => :skipped
