@@ -5,11 +5,6 @@
   test's output begins no report. But a report that's cut inside such a section can look just the
   same, if the next report in its file has one as deep. That's well-formed XML, and gets past rule
   20.
-- **May a test with no pass on record be quarantined by hand?** Taken as no, so `quarantine` refuses
-  it with exit code 2. It was asked to work "whatever its evidence", but rule 1 and SPEC.md say that
-  a test that has only ever failed is never called flaky.
-- **May a broken test be quarantined by hand?** Taken as no, and refused in the same way, since by
-  rule 14 only a pass or `forget` ends its being broken.
 
 ## Rules that must always hold
 1. A test that has only ever failed is never called flaky, whatever its namesakes in other packages
@@ -19,7 +14,8 @@
 3. Skipped tests add nothing to a clean streak.
 4. Any failure outside quarantine fails the build.
 5. The quarantine never holds more tests than the cap.
-6. The reports of an outage never count for or against any test, even when they're given again. No
+6. The reports of an outage never count for or against any test, even when they're given again. But
+   a report with no timestamp is a new report on another revision, even if it was an outage's. No
    outage passes the build.
 7. A flaky test earns its way back after enough clean runs in a row, and no sooner.
 8. Only flaky tests are quarantined, and none waits while a place is free.
@@ -70,6 +66,7 @@
   longer covers it. If it gets a place, that failure is excused.
 - A test that's quarantined by hand with `--broken-after` strikes or more is flaky until its next
   failure, which breaks it unless it has passed by then.
+- `quarantine` refuses a broken test, by rule 14, and one with no pass on record, by rule 1.
 - A test that has only been skipped, or has only run in outages, is unknown to `quarantine` and
   `forget`. A pass in an outage isn't on record.
 - One failure can be a relapse and break the test, which is then listed under both. One pass can

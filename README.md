@@ -167,12 +167,14 @@ whether the new reports beside it count: they do, unless they're an outage by th
 
 If any `testsuite` or `testsuites` in a report has a nonempty `timestamp`, the same bytes are the
 same report on every revision, so one that a build cache restores counts once. Other reports are
-repeats only on the same revision. That has two limits:
+repeats only on the same revision. That has three limits:
 
 - A cached report without a timestamp counts again on each revision. One retry in it can quarantine
   a test, and one pass can release it.
 - If a runner's timestamp never changes, two real runs that write the same bytes count once. So its
   tests may never gather enough evidence, or earn their way back.
+- A file is compared whole, so merging cached reports with fresh ones counts them again. Give them
+  as separate files.
 
 A history from before timestamps were read still knows its reports. Each new timestamped report is
 looked up under each of those early revisions, which adds about 2 seconds for 2,000 reports and
@@ -225,8 +227,11 @@ suite that's marked as skipped.
 
 A suite that counts more failures and errors than it lists fails the build. But each failed retry is
 taken as one that it lists, and so is each child that marks a failure, if a test has several. So if
-your runner doesn't count those, **a quarantined test's retries or extra failures can hide an error
-that its suite counts but doesn't list,** and the build passes.
+your runner doesn't count those, **a quarantined test's retries or extra failures can hide an
+error that its suite counts but doesn't list,** and the build passes.
+
+**Missing tests aren't noticed.** A test that the reports leave out neither passes nor fails, even if
+its suite counts it, so a shard that lost its tests can pass the build.
 
 ## What's proved
 
@@ -290,14 +295,15 @@ That a test joins the back of the queue, by a run or by hand, and takes no other
 for a history that this release began. For one that an earlier release saved, it's only tested.
 
 **The verdict**
-- Any failure outside quarantine fails the build. A run with no such failure and no outage passes.
+- Any failure outside quarantine fails the build. A run with no such failure and no outage passes,
+  unless it's refused with exit code 2.
 - A run is an outage exactly when its new reports meet both thresholds, or all of its reports
   together do, or it repeats a run that was an outage by its new reports alone.
 - An outage never passes the build.
 - New reports that are an outage by themselves change no test's record, then or when they're
   repeated. Other new reports do count, even if repeated ones beside them make the run an outage.
-- If `--runner-exit` isn't 0, a run is only recorded or judged if one of its reports shows a failure.
-  That the option refuses no other run, and changes nothing else, is only tested.
+- If `--runner-exit` isn't 0, a run is only recorded or judged if one of its reports shows a
+  failure. That the option refuses no other run, and changes nothing else, is only tested.
 - `record` exits with the verdict's code once it has saved and printed without an error, and with 2
   if it meets one.
 
@@ -306,9 +312,11 @@ decodes to the same history.
 
 ## What's only tested
 
-- Reading the command line, and passing its command, options and files to the code above.
-- Reading XML, which includes naming each test, telling whether it passed and refusing an unknown
-  word. Of that, it's only proved that the worse of two outcomes hides no failure.
+- Reading the command line, refusing a revision that ends in `.xml`, and passing the command, its
+  options and its files to the code above.
+- Reading XML, which includes finding a whole report after each declaration, naming each test,
+  telling whether it passed and refusing an unknown word. Of that, it's only proved that the worse
+  of two outcomes hides no failure.
 - These parts of spotting a repeat: finding a report's timestamp, comparing its bytes by a hash, and
   passing what was found to the code above.
 - What's printed, including which tests are listed as broken or on probation, and the line that
