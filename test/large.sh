@@ -62,3 +62,27 @@ for revision in 7 8; do
 done
 grep -qx 'Not counted again: 1 report that had already been read.' out
 test "$(grep -c '^  shop > all.js > large > ' out)" = 100000
+
+# One file of 200,000 reports, whose tests are marked with a prefix or in capitals.
+awk 'BEGIN {
+  for (i = 0; i < 200000; i++) {
+    mark = (i % 4 == 0) ? "<j:failure/>" : (i % 4 == 1) ? "<Skip/>" : ""
+    printf "<?xml version=\"1.0\"?><testsuite><testcase name=\"t%d\">%s</testcase></testsuite>\n", i, mark
+  }
+}' > joined.xml
+code=0
+"$PROGRAM" record -r 9 --runner-exit 101 joined.xml > out || code=$?
+test "$code" = 1
+grep -qx 'FAILED: 100000 passed, 50000 failed, 50000 skipped' out
+
+# Neither a last report that's cut short nor a runner's unexplained failure is recorded.
+cp .flaky-history before
+printf '<?xml version="1.0"?>' >> joined.xml
+for report in joined.xml pass.xml; do
+  code=0
+  "$PROGRAM" record -r 10 --runner-exit 1 "$report" 2>> err || code=$?
+  test "$code" = 2
+done
+grep -q 'joined.xml .* has no report after it' err
+grep -q 'the runner exited with 1' err
+cmp .flaky-history before
