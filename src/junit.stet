@@ -58,9 +58,9 @@ pub fn parse(contents: [u8]) -> Parsed {
   Parsed { results: reader.results, is_timestamped: reader.is_timestamped }
 }
 
-// A declaration that's inside anything but suites is quoted in a test's output.
+// A declaration whose parent isn't a suite is quoted in a test's output.
 fn Reader.begin_report(edit self) {
-  if not @scopes.all(scope => scope.kind == :suite) { return }
+  if @scopes.last()?.kind is some(:test_case | :other) { return }
   @refuse_missing_report()
   @awaits_report = true
 }

@@ -86,3 +86,11 @@ done
 grep -q 'joined.xml .* has no report after it' err
 grep -q 'the runner exited with 1' err
 cmp .flaky-history before
+
+# A declaration takes no longer to read for being deep in the suites.
+awk 'BEGIN {
+  for (i = 0; i < 200000; i++) printf "<?xml version=\"1.0\"?><testsuite>"
+  printf "<testcase name=\"deep\"/>"
+  for (i = 0; i < 200000; i++) printf "</testsuite>"
+}' > deep.xml
+timeout 20 "$PROGRAM" record -r 1 --history deep deep.xml > out
