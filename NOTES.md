@@ -90,8 +90,9 @@
 - `testsuites` can give its tests a `package` or a `file`, though its name is left out. A relative
   `file` is compared as text, so `./a.js` isn't `a.js`.
 - A child's prefix is all of its name up to the last colon.
-- Deeper in a test than its own children, only the usual children's exact names count. That goes for
-  a suite's own `failure` or `error` too, and `testcase` and the suites have to be spelled exactly.
+- Deeper inside a test, or directly inside a suite, a mark has to be spelled exactly as `failure`,
+  `error`, `rerunFailure`, `rerunError`, `flakyFailure`, `flakyError` or `skipped`. So do `testcase`
+  and the suites, so a `<j:testcase>` is no test.
 - A suite with an error of its own, or that counts more failures than it lists, fails the build as
   "(failure outside any test)", after its package, file and suites. Each retry's failure counts
   among those that it lists.

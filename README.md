@@ -230,8 +230,8 @@ taken as one that it lists, and so is each child that marks a failure, if a test
 your runner doesn't count those, **a quarantined test's retries or extra failures can hide an
 error that its suite counts but doesn't list,** and the build passes.
 
-**Missing tests aren't noticed.** A test that the reports leave out neither passes nor fails, even if
-its suite counts it, so a shard that lost its tests can pass the build.
+**Missing tests aren't noticed.** A test that the reports leave out neither passes nor fails, even
+if its suite counts it, so a shard that lost its tests can pass the build.
 
 ## What's proved
 
