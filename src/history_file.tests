@@ -1,7 +1,6 @@
-import codec
 import ./policy { Policy }
 import ./reports { Report }
-import ./samples { results_of }
+import ./samples { results_of, saved_history }
 
 test "a history reads back, unless it's cut short or has a byte changed" {
   var history = History()
@@ -28,7 +27,7 @@ const first_layout = """
   """
 
 test "a history from the first release is still read" {
-  history = decode(codec.from_hex(first_layout.replace("\n", "")) else panic("expected hex"))
+  history = decode(saved_history(first_layout))
   expect history.quarantine() == ["a", "b", "c"] and history.tests["d"].clean_streak == 2
   expect (history.runs, history.outages, history.report_ids.size) == (3, 1, 3)
 }

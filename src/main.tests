@@ -1,12 +1,11 @@
 // These tests run the real main on a simulated machine.
-import codec
 import random
 import server/scenarios {
   CommandResult, check_all_or_nothing, check_concurrent, read_file, read_file_bytes, run_command,
   start_command, write_file,
 }
 import ./model { Model, model_options }
-import ./samples { junit_of }
+import ./samples { cart_of, declaration, junit_of, saved_history }
 
 // Runs commands on a machine with a few reports, each named for its outcomes.
 fn with_tool(scene: fn()) {
@@ -692,8 +691,7 @@ const early_history = """
 fn with_early_history(scene: fn()) {
   with_tool(() => {
     for name in ["PM@1", "SSSPPP@1", "FFF@1", "FFF@2"] { write_file(name, junit_of(name)) }
-    saved = codec.from_hex(early_history.replace("\n", "")) else panic("expected hex")
-    write_file(".flaky-history", saved)
+    write_file(".flaky-history", saved_history(early_history))
     scene()
   })
 }
@@ -780,19 +778,12 @@ test "a shard of an outage counts for nothing when it comes back from a cache" w
   })
 }
 
-// Writes a report in which the cart's five tests have these outcomes.
-fn write_cart(letters: Str) {
-  var report = junit_of(letters).replace("<testsuite>", "<testsuite name='cart'>")
-  for at, name in ["adds", "pays", "ships", "taxes", "views"] {
-    report = report.replace("'t{at}'", "'{name}'")
-  }
-
-  write_file(letters, report)
-}
-
 test "flaky tests break, relapse and go on probation around one place" with scenarios {
   with_tool(() => {
-    for letters in ["MMMMP", "FPPSP", "FMPSP", "FPFFP", "MPPMP", "SPPFM"] { write_cart(letters) }
+    for letters in ["MMMMP", "FPPSP", "FMPSP", "FPFFP", "MPPMP", "SPPFM"] {
+      write_file(letters, cart_of(letters))
+    }
+
     record = "record --cap 1 --clean-runs 1 --probation 2 --broken-after 2"
     expect run_command("{record} -r a --evidence 1 MMMMP") == printed(1, """
       FAILED: 1 passed, 4 failed, 0 skipped
@@ -952,8 +943,7 @@ const history_without_strikes = """
 test "an existing history keeps its quarantine, and starts with no strikes or probation"
     with scenarios {
   with_tool(() => {
-    saved = codec.from_hex(history_without_strikes.replace("\n", "")) else panic("expected hex")
-    write_file(".flaky-history", saved)
+    write_file(".flaky-history", saved_history(history_without_strikes))
     write_file("FS", junit_of("FS"))
     expect run_command("status") == printed(0, """
       2 tests, 7 runs, 0 outages
@@ -972,11 +962,7 @@ test "an existing history keeps its quarantine, and starts with no strikes or pr
 test "tests that are quarantined by hand queue, wait and earn their way back" with scenarios {
   with_tool(() => {
     for letters in ["PPM", "PFP", "PPP"] {
-      report = junit_of(letters).replace("<testsuite>", "<testsuite name='cart'>")
-      write_file(
-        letters,
-        report.replace("t0", "adds").replace("t1", "pays").replace("t2", "totals"),
-      )
+      write_file(letters, cart_of(letters, ["adds", "pays", "totals"]))
     }
 
     record = "record --cap 2 --evidence 1 --clean-runs 2"
@@ -1081,8 +1067,7 @@ const history_without_turns = """
 test "an existing history keeps its order, ahead of a test that's quarantined by hand"
     with scenarios {
   with_tool(() => {
-    saved = codec.from_hex(history_without_turns.replace("\n", "")) else panic("expected hex")
-    write_file(".flaky-history", saved)
+    write_file(".flaky-history", saved_history(history_without_turns))
     expect run_command("quarantine t0") == printed(0, "Quarantined: t0")
     expect run_command("status") == printed(0, """
       3 tests, 2 runs, 0 outages
@@ -1093,11 +1078,6 @@ test "an existing history keeps its order, ahead of a test that's quarantined by
         t0  (flaked on 0 revisions, clean streak 0)
       """)
   })
-}
-
-// Writes a report as a runner does for one of its test programs.
-fn declared_report(cases: Str) -> Text {
-  "<?xml version=\"1.0\"?><testsuite name=\"cart\">{cases}</testsuite>\n"
 }
 
 test "a file may hold several whole reports" with scenarios {
@@ -1119,12 +1099,10 @@ test "a file may hold several whole reports" with scenarios {
 test "a report that stops after its declaration refuses the run, wherever it is in its file"
     with scenarios {
   with_tool(() => {
-    adds = declared_report(`<testcase name="adds"/>`)
-    pays = declared_report(`<testcase name="pays"/>`)
-    cut = `<?xml version="1.0"?>`
-    write_file("last.xml", adds + cut)
-    write_file("middle.xml", adds + cut + pays)
-    write_file("first.xml", cut + adds)
+    (adds, pays) = (cart_of("P", ["adds"]), cart_of("P", ["pays"]))
+    write_file("last.xml", adds + declaration)
+    write_file("middle.xml", adds + declaration + pays)
+    write_file("first.xml", declaration + adds)
 
     expect run_command("record -r a PP").exit_code == 0
     before = read_file_bytes(".flaky-history")
@@ -1225,9 +1203,8 @@ const history_with_xml_revision = """
 test "a history with a revision that ends in .xml still opens, and keeps its evidence"
     with scenarios {
   with_tool(() => {
-    saved = codec.from_hex(history_with_xml_revision.replace("\n", "")) else panic("expected hex")
-    write_file(".flaky-history", saved)
-    write_file("retry", declared_report("<testcase name='pays'><flakyFailure/></testcase>"))
+    write_file(".flaky-history", saved_history(history_with_xml_revision))
+    write_file("retry", cart_of("M", ["pays"]))
     expect run_command("record -r a retry").exit_code == 0
     expect run_command("status") == printed(0, """
       1 test, 3 runs, 0 outages
@@ -1264,7 +1241,7 @@ test "no report that's named as XML is taken for a revision, however that's writ
 
 test "a test that's marked <skip/> doesn't earn its way back" with scenarios {
   with_tool(() => {
-    write_file("retry", declared_report("<testcase name='pays'><flakyFailure/></testcase>"))
+    write_file("retry", cart_of("M", ["pays"]))
     write_file(
       "skip",
       "<testsuite name='cart' skipped='1'><testcase name='pays'><skip/></testcase></testsuite>",
@@ -1285,12 +1262,8 @@ test "a test that's marked <skip/> doesn't earn its way back" with scenarios {
 test "a retry explains the runner's code, and marks count with a prefix or in capitals"
     with scenarios {
   with_tool(() => {
-    adds = "<testcase name='adds'/>"
-    write_file("whole.xml", declared_report(adds) + declared_report("<testcase name='pays'/>"))
-    write_file(
-      "retry.xml",
-      declared_report("{adds}<testcase name='pays'><flakyFailure/></testcase>"),
-    )
+    write_file("whole.xml", cart_of("P", ["adds"]) + cart_of("P", ["pays"]))
+    write_file("retry.xml", cart_of("PM"))
     write_file(
       "marks.xml",
       """
