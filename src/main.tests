@@ -10,12 +10,26 @@ import ./samples { cart_of, declaration, junit_of, saved_history }
 // Runs commands on a machine with a few reports, each named for its outcomes.
 fn with_tool(scene: fn()) {
   scenarios.run(main, autostart: false, () => {
-    for letters in ["PP", "PF", "PS", "PM", "FP", "FFF"] { write_file(letters, junit_of(letters)) }
+    write_reports(["PP", "PF", "PS", "PM", "FP", "FFF"])
     write_file("cut", "<testsuite>\n<testcase/>")
     write_file("none", "<testsuites/>")
     scene()
   })
 }
+
+// Writes each report to a file that's named for its letters.
+fn write_reports(reports: [Str]) {
+  for report in reports { write_file(report, junit_of(report)) }
+}
+
+// Expects these steps to leave a history that exists just as it was.
+fn expect_untouched(steps: fn(), history: Str = ".flaky-history") {
+  before = read_file_bytes(history)
+  steps()
+  expect before is not none and read_file_bytes(history) == before
+}
+
+fn expect_no_history() { expect read_file_bytes(".flaky-history") is none }
 
 fn printed(exit_code: Int, lines: Str) -> CommandResult {
   CommandResult { exit_code, stdout: "{lines}\n" }
@@ -176,28 +190,29 @@ test "an outage has its own verdict and thresholds" with scenarios {
 test "a report that's read twice is judged twice, and leaves the history as it was" with scenarios {
   with_tool(() => {
     expect run_command("record -r a PF").exit_code == 1
-    before = read_file_bytes(".flaky-history")
-    again = run_command("record -r 'a ' ./PF")
-    expect again.exit_code == 1 and again.stdout.contains("Not counted again: 1 report ")
-    expect before is not none and read_file_bytes(".flaky-history") == before
+    expect_untouched(() => {
+      again = run_command("record -r 'a ' ./PF")
+      expect again.exit_code == 1 and again.stdout.contains("Not counted again: 1 report ")
+    })
   })
 }
 
 test "an outage beside a repeated report is still one when it's repeated" with scenarios {
   with_tool(() => {
-    for letters in ["MMMP", "SSSPPP"] { write_file(letters, junit_of(letters)) }
+    write_reports(["MMMP", "SSSPPP"])
     expect run_command("record -r a --evidence 1 MMMP").exit_code == 0
     expect run_command("record -r b SSSPPP").exit_code == 0
     expect run_command("record -r b SSSPPP FFF").exit_code == 3
 
     // Only half of these tests fail, and all of those are in quarantine.
-    before = read_file_bytes(".flaky-history")
-    for reports in ["SSSPPP FFF", "FFF SSSPPP", "FFF SSSPPP FFF"] {
-      expect run_command("record -r b {reports}").exit_code == 3
-    }
+    expect_untouched(() => {
+      for reports in ["SSSPPP FFF", "FFF SSSPPP", "FFF SSSPPP FFF"] {
+        expect run_command("record -r b {reports}").exit_code == 3
+      }
 
-    expect run_command("record -r b SSSPPP").exit_code == 0
-    expect read_file_bytes(".flaky-history") == before
+      expect run_command("record -r b SSSPPP").exit_code == 0
+    })
+
     expect run_command("record -r b SSSPPP PP").exit_code == 0
   })
 }
@@ -231,7 +246,7 @@ test "a test whose name isn't UTF-8 doesn't share another's quarantine" with sce
 
 test "an outage says so when its new reports were counted" with scenarios {
   with_tool(() => {
-    write_file("SSSM", junit_of("SSSM"))
+    write_reports(["SSSM"])
     expect run_command("record -r a FFF").exit_code == 3
     result = run_command("record -r a --evidence 1 FFF SSSM")
     expect result.exit_code == 3 and result.stdout.contains("Failed in quarantine:\n  t3\n")
@@ -242,7 +257,7 @@ test "an outage says so when its new reports were counted" with scenarios {
 
 test "an outage says so when it's only in the new reports" with scenarios {
   with_tool(() => {
-    write_file("SSSPPP", junit_of("SSSPPP"))
+    write_reports(["SSSPPP"])
     expect run_command("record -r a SSSPPP").exit_code == 0
     expect run_command("record -r a SSSPPP FFF").stdout.lines()[..2] == [
       "OUTAGE: 3 passed, 3 failed, 0 skipped",
@@ -308,7 +323,7 @@ test "bad input records nothing" with scenarios {
       expect run_command("record {options}").exit_code == 2
     }
 
-    expect read_file_bytes(".flaky-history") is none
+    expect_no_history()
   })
 }
 
@@ -385,7 +400,7 @@ test "a long series of runs matches the model" (seed: u64) with scenarios {
     for step in 0..40 {
       revision = step / 5 + rng.below(3)
       reports = List.filled_by(1 + rng.below(4) / 3, _ => random_report(edit rng))
-      for letters in reports { write_file(letters, junit_of(letters)) }
+      write_reports(reports)
 
       for _ in 0..=rng.below(5) / 4 { expect_run_to_match(edit model, revision, reports) }
 
@@ -407,7 +422,7 @@ fn expect_spells_to_match_model(seed: u64, quarantines_by_hand: Bool) {
         report.push_char(Char(spells[spell][rng.below(spells[spell].size)]))
       }
 
-      write_file(report, junit_of(report))
+      write_reports([report])
       expect_run_to_match(edit model, if rng.below(5) == 0 { rng.below(step + 1) } else { step }, [
         report,
       ])
@@ -442,7 +457,7 @@ const shards = ["FFF", "SSSPP", "PPP", "MMMPP", "SFSPF"]
 // Draws commands from these reports, and gives each one twice.
 fn expect_mix_to_match_model(choices: [Str], seed: u64) {
   with_tool(() => {
-    for letters in choices { write_file(letters, junit_of(letters)) }
+    write_reports(choices)
     var rng = random.new(seed), model = Model()
     for step in 0..18 {
       revision = step / 3
@@ -452,11 +467,11 @@ fn expect_mix_to_match_model(choices: [Str], seed: u64) {
       first = run_command("{command} {reports.join(" ")}")
       expect first.exit_code == model.record(revision, reports).0
 
-      saved = read_file_bytes(".flaky-history")
-      again = run_command("{command} {reports.reversed().join(" ")}")
-      expect again.exit_code == first.exit_code
-        and again.stdout.lines()[0] == first.stdout.lines()[0]
-      expect read_file_bytes(".flaky-history") == saved
+      expect_untouched(() => {
+        again = run_command("{command} {reports.reversed().join(" ")}")
+        expect again.exit_code == first.exit_code
+          and again.stdout.lines()[0] == first.stdout.lines()[0]
+      })
 
       if rng.below(6) == 0 {
         at = rng.below(5)
@@ -504,7 +519,7 @@ fn listed_tests() -> Text { run_command("status").stdout.lines()[1..].join("\n")
 test "whatever mix of new and repeated reports is an outage, what's said of it is true" (seed: u64)
     with scenarios {
   with_tool(() => {
-    for letters in shards { write_file(letters, junit_of(letters)) }
+    write_reports(shards)
     _ = run_command("record {model_options} -r first PP")
     var rng = random.new(seed)
     for step in 0..18 {
@@ -668,7 +683,7 @@ test "a cached report with a timestamp isn't evidence on a second revision" with
 
 test "a cached pass is one clean run, on however many revisions" with scenarios {
   with_tool(() => {
-    write_file("PP@1", junit_of("PP@1"))
+    write_reports(["PP@1"])
     expect run_command("record -r a --evidence 1 PM").exit_code == 0
     for revision in 1..=10 {
       expect run_command("record -r {revision} PP@1").stdout.ends_with("clean streak 1)\n")
@@ -690,7 +705,7 @@ const early_history = """
 
 fn with_early_history(scene: fn()) {
   with_tool(() => {
-    for name in ["PM@1", "SSSPPP@1", "FFF@1", "FFF@2"] { write_file(name, junit_of(name)) }
+    write_reports(["PM@1", "SSSPPP@1", "FFF@1", "FFF@2"])
     write_file(".flaky-history", saved_history(early_history))
     scene()
   })
@@ -700,9 +715,9 @@ test "what an earlier release read is still a repeat on its revision, with the s
     with scenarios {
   with_early_history(() => {
     expect run_command("record -r new PP").exit_code == 0
-    before = read_file_bytes(".flaky-history")
-    expect early_runs.map(run => run_command("record -r {run}").exit_code) == [1, 0, 0, 0, 3, 3]
-    expect read_file_bytes(".flaky-history") == before
+    expect_untouched(() => {
+      expect early_runs.map(run => run_command("record -r {run}").exit_code) == [1, 0, 0, 0, 3, 3]
+    })
   })
 }
 
@@ -734,10 +749,10 @@ test "a test with an unknown outcome refuses the run, and leaves the history as 
     )
 
     expect run_command("record -r a PM").exit_code == 1
-    before = read_file_bytes(".flaky-history")
-    expect run_command("record -r c PP odd.xml")
-      == refused(`odd.xml has the unknown outcome "crashed" for cart > pays`)
-    expect read_file_bytes(".flaky-history") == before
+    expect_untouched(() => {
+      expect run_command("record -r c PP odd.xml")
+        == refused(`odd.xml has the unknown outcome "crashed" for cart > pays`)
+    })
   })
 }
 
@@ -768,7 +783,7 @@ test "an unknown outcome gives way to the test's other marks" with scenarios {
 
 test "a shard of an outage counts for nothing when it comes back from a cache" with scenarios {
   with_tool(() => {
-    for name in ["M@1", "SFF@1"] { write_file(name, junit_of(name)) }
+    write_reports(["M@1", "SFF@1"])
     expect run_command("record -r a --evidence 1 M@1 SFF@1").exit_code == 3
     for revision in ["a", "b"] {
       expect run_command("record -r {revision} --evidence 1 M@1 PP").exit_code == 1
@@ -944,7 +959,7 @@ test "an existing history keeps its quarantine, and starts with no strikes or pr
     with scenarios {
   with_tool(() => {
     write_file(".flaky-history", saved_history(history_without_strikes))
-    write_file("FS", junit_of("FS"))
+    write_reports(["FS"])
     expect run_command("status") == printed(0, """
       2 tests, 7 runs, 0 outages
 
@@ -1024,9 +1039,9 @@ test "naming a flaky test says where it stands by the last cap, and changes noth
     expect run_command("record -r a --history kept --evidence 1 PM").exit_code == 0
     for (cap, line) in [(1, "Quarantined: t1"), (0, "Waiting for a place: t1")] {
       expect run_command("record -r b --history kept --cap {cap} PP").exit_code == 0
-      before = read_file_bytes("kept")
-      expect run_command("quarantine t1 --history kept") == printed(0, line)
-      expect read_file_bytes("kept") == before
+      expect_untouched(() => {
+        expect run_command("quarantine t1 --history kept") == printed(0, line)
+      }, history: "kept")
     }
   })
 }
@@ -1034,23 +1049,23 @@ test "naming a flaky test says where it stands by the last cap, and changes noth
 test "a test that can't be quarantined by hand leaves the history untouched" with scenarios {
   with_tool(() => {
     expect run_command("quarantine t0") == refused(`".flaky-history": no such file or folder`)
-    expect read_file_bytes(".flaky-history") is none
+    expect_no_history()
     expect run_command("quarantine t0 --history PF")
       == refused("the history file wasn't written by this program")
     expect read_file("PF") == junit_of("PF")
 
     for letters in ["FMP", "FFP"] {
-      write_file(letters, junit_of(letters))
+      write_reports([letters])
       _ = run_command("record -r {letters} --evidence 1 --broken-after 1 {letters}")
     }
 
-    before = read_file_bytes(".flaky-history")
-    expect run_command("quarantine t0")
-      == refused("t0 has no pass on record, so it can't be called flaky")
-    expect run_command("quarantine t1")
-      == refused("t1 is broken, so it can't be quarantined until it passes")
-    for names in ["", "t3", "t2 t2"] { expect run_command("quarantine {names}").exit_code == 2 }
-    expect read_file_bytes(".flaky-history") == before
+    expect_untouched(() => {
+      expect run_command("quarantine t0")
+        == refused("t0 has no pass on record, so it can't be called flaky")
+      expect run_command("quarantine t1")
+        == refused("t1 is broken, so it can't be quarantined until it passes")
+      for names in ["", "t3", "t2 t2"] { expect run_command("quarantine {names}").exit_code == 2 }
+    })
   })
 }
 
@@ -1105,13 +1120,12 @@ test "a report that stops after its declaration refuses the run, wherever it is 
     write_file("first.xml", declaration + adds)
 
     expect run_command("record -r a PP").exit_code == 0
-    before = read_file_bytes(".flaky-history")
-    for name in ["last.xml", "middle.xml", "first.xml"] {
-      expect run_command("record -r b {name}")
-        == refused("{name} isn't a JUnit XML report: an XML declaration has no report after it")
-    }
-
-    expect read_file_bytes(".flaky-history") == before
+    expect_untouched(() => {
+      for name in ["last.xml", "middle.xml", "first.xml"] {
+        expect run_command("record -r b {name}")
+          == refused("{name} isn't a JUnit XML report: an XML declaration has no report after it")
+      }
+    })
   })
 }
 
@@ -1131,16 +1145,15 @@ test "a runner that failed without showing a failure refuses the run" with scena
 
     expect run_command("record -r b --runner-exit 1 pass.xml") == refused(unexplained)
     expect run_command("record -r b --runner-exit 1 none") == refused(unexplained)
-    expect read_file_bytes(".flaky-history") is none
+    expect_no_history()
 
     expect run_command("record -r b --runner-exit 0 pass.xml").exit_code == 0
-    before = read_file_bytes(".flaky-history")
-    expect run_command("record -r b --cap 1 --runner-exit 1 pass.xml") == refused(unexplained)
-    for bad in ["256", "-1", "x", "''"] {
-      expect run_command("record -r b --runner-exit {bad} PF").exit_code == 2
-    }
-
-    expect read_file_bytes(".flaky-history") == before
+    expect_untouched(() => {
+      expect run_command("record -r b --cap 1 --runner-exit 1 pass.xml") == refused(unexplained)
+      for bad in ["256", "-1", "x", "''"] {
+        expect run_command("record -r b --runner-exit {bad} PF").exit_code == 2
+      }
+    })
   })
 }
 
@@ -1189,7 +1202,7 @@ test "a revision that's unset doesn't swallow the first report" with scenarios {
     write_file("pass.xml", junit_of("PP"))
     expect run_command("record -r fail.xml pass.xml") == refused_revision("fail.xml")
     expect run_command("record -r fail.xml").exit_code == 2
-    expect read_file_bytes(".flaky-history") is none
+    expect_no_history()
   })
 }
 
@@ -1222,15 +1235,14 @@ test "no report that's named as XML is taken for a revision, however that's writ
     option = each("-r ", "--revision=")
     write_file("pass.xml", junit_of("PP"))
     expect run_command("record -r a pass.xml").exit_code == 0
-    before = read_file_bytes(".flaky-history")
-    for ending in [".xml", ".XML", ".Xml", ".xML"] {
-      for (start, end) in [("", ""), (" ", "  "), ("\t", "\r\n")] {
-        expect run_command("record {option}'{start}{stem}{ending}{end}' pass.xml")
-          == refused_revision(stem + ending)
+    expect_untouched(() => {
+      for ending in [".xml", ".XML", ".Xml", ".xML"] {
+        for (start, end) in [("", ""), (" ", "  "), ("\t", "\r\n")] {
+          expect run_command("record {option}'{start}{stem}{ending}{end}' pass.xml")
+            == refused_revision(stem + ending)
+        }
       }
-    }
-
-    expect read_file_bytes(".flaky-history") == before
+    })
 
     // Nothing else is refused, even if it names a file.
     for revision in ["{stem}xml", "{stem}.xml.1", "{stem}.xmlx", "{stem}.xml a", "PF"] {
