@@ -386,7 +386,9 @@ test "a file is read exactly when a whole report follows each of its declaration
   }
 }
 
-test "so is a longer one, even if its reports were wrapped in one suite" (pieces: List<Piece>) {
+test "each declaration in a long file needs a whole report, even if one suite wraps them all" (
+  pieces: List<Piece>,
+) {
   (start, end) = each(
     ("", ""),
     ("<testsuites>", "</testsuites>"),

@@ -442,12 +442,14 @@ fn expect_spells_to_match_model(seed: u64, quarantines_by_hand: Bool) {
   })
 }
 
-test "so does a series in which tests get better and worse, and some are forgotten" (seed: u64)
-    with scenarios {
+test "a series in which tests get better and worse, and some are forgotten, matches the model" (
+  seed: u64,
+) with scenarios {
   expect_spells_to_match_model(seed, quarantines_by_hand: false)
 }
 
-test "so does one in which some are also quarantined by hand" (seed: u64) with scenarios {
+test "a series in which tests are also quarantined by hand matches the model" (seed: u64)
+    with scenarios {
   expect_spells_to_match_model(seed, quarantines_by_hand: true)
 }
 
@@ -489,7 +491,8 @@ test "commands that mix new and repeated reports match the model, and repeat the
   expect_mix_to_match_model(shards, seed)
 }
 
-test "so do commands that mix reports with and without timestamps" (seed: u64) with scenarios {
+test "commands with and without timestamps match the model, and repeat their verdicts" (seed: u64)
+    with scenarios {
   expect_mix_to_match_model(
     ["FFF@1", "FFF@2", "SSSPP@1", "PPP@1", "PPP", "MMMPP@1", "MMMPP@2", "SFSPF"],
     seed,
