@@ -2,6 +2,7 @@
 # Runs a suite of 200,000 tests through the built program, $PROGRAM, and checks that the history
 # stays compact.
 set -eu
+. "$(dirname "$0")/helpers.sh"
 
 # Writes a report in which every Nth test fails, or none if N is 0.
 report() {
@@ -43,9 +44,7 @@ test "$(grep -c '^  large > ' out)" = 99999
 "$PROGRAM" status > out
 test "$(grep -c '(0 clean runs, 0 relapses)$' out)" = 99999
 for revision in new 6; do
-  code=0
-  "$PROGRAM" record -r "$revision" --broken-after 1 half.xml > out || code=$?
-  test "$code" = 1
+  expect_exit 1 "$PROGRAM" record -r "$revision" --broken-after 1 half.xml
 done
 test "$(grep -c '(failed on 1 revision in a row)$' out)" = 99999
 test "$(sed '1,/^Relapsed:$/d' out | wc -l)" -eq 99999
@@ -56,9 +55,7 @@ test "$(grep -c 'clean streak 1 of 20, 1 relapse)$' out)" = 99999
 # The same suite with a package, a file and a timestamp has new names, and counts once.
 sed '1s/>/ package="shop" file="all.js" timestamp="10:00">/' half.xml > cached.xml
 for revision in 7 8; do
-  code=0
-  "$PROGRAM" record -r "$revision" cached.xml > out || code=$?
-  test "$code" = 1
+  expect_exit 1 "$PROGRAM" record -r "$revision" cached.xml
 done
 grep -qx 'Not counted again: 1 report that had already been read.' out
 test "$(grep -c '^  shop > all.js > large > ' out)" = 100000
@@ -70,21 +67,16 @@ awk 'BEGIN {
     printf "<?xml version=\"1.0\"?><testsuite><testcase name=\"t%d\">%s</testcase></testsuite>\n", i, mark
   }
 }' > joined.xml
-code=0
-"$PROGRAM" record -r 9 --runner-exit 101 joined.xml > out || code=$?
-test "$code" = 1
+expect_exit 1 "$PROGRAM" record -r 9 --runner-exit 101 joined.xml
 grep -qx 'FAILED: 100000 passed, 50000 failed, 50000 skipped' out
 
 # Neither a last report that's cut short nor a runner's unexplained failure is recorded.
 cp .flaky-history before
 printf '<?xml version="1.0"?>' >> joined.xml
-for report in joined.xml pass.xml; do
-  code=0
-  "$PROGRAM" record -r 10 --runner-exit 1 "$report" 2>> err || code=$?
-  test "$code" = 2
-done
+expect_exit 2 "$PROGRAM" record -r 10 --runner-exit 1 joined.xml
 grep -q 'joined.xml .* has no report after it' err
-grep -q 'the runner exited with 1' err
+expect_exit 2 "$PROGRAM" record -r 10 --runner-exit 1 pass.xml
+expect_text err 'the runner exited with 1'
 cmp .flaky-history before
 
 # A declaration takes no longer to read for being deep in the suites.
