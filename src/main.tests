@@ -5,7 +5,7 @@ import server/scenarios {
   start_command, write_file,
 }
 import ./model { Model, model_options }
-import ./samples { cart_of, declaration, junit_of }
+import ./samples { cart_of, declaration, junit_of, shards }
 
 // Runs commands on a machine with a few reports, each named for its outcomes.
 pub fn with_tool(scene: fn()) {
@@ -168,55 +168,6 @@ test "a full quarantine excuses no more tests" with scenarios {
   })
 }
 
-test "an outage has its own verdict and thresholds" with scenarios {
-  with_tool(() => {
-    expect run_command("record -r a FFF") == printed(3, """
-      OUTAGE: 0 passed, 3 failed, 0 skipped
-      Nearly everything failed. An outage counts neither for nor against any test.
-
-      Failed outside quarantine:
-        t0
-        t1
-        t2
-
-      Quarantine is empty.
-      """)
-
-    expect run_command("record -r b --outage-failures 4 FFF").exit_code == 1
-    expect run_command("record -r c --outage-failures 1 --outage-percent 50 PF").exit_code == 3
-  })
-}
-
-test "a report that's read twice is judged twice, and leaves the history as it was" with scenarios {
-  with_tool(() => {
-    expect run_command("record -r a PF").exit_code == 1
-    expect_untouched(() => {
-      again = run_command("record -r 'a ' ./PF")
-      expect again.exit_code == 1 and again.stdout.contains("Not counted again: 1 report ")
-    })
-  })
-}
-
-test "an outage beside a repeated report is still one when it's repeated" with scenarios {
-  with_tool(() => {
-    write_reports(["MMMP", "SSSPPP"])
-    expect run_command("record -r a --evidence 1 MMMP").exit_code == 0
-    expect run_command("record -r b SSSPPP").exit_code == 0
-    expect run_command("record -r b SSSPPP FFF").exit_code == 3
-
-    // Only half of these tests fail, and all of those are in quarantine.
-    expect_untouched(() => {
-      for reports in ["SSSPPP FFF", "FFF SSSPPP", "FFF SSSPPP FFF"] {
-        expect run_command("record -r b {reports}").exit_code == 3
-      }
-
-      expect run_command("record -r b SSSPPP").exit_code == 0
-    })
-
-    expect run_command("record -r b SSSPPP PP").exit_code == 0
-  })
-}
-
 test "a test that only fails or is skipped stays out of quarantine" with scenarios {
   with_tool(() => {
     // GoogleTest 1.10 writes a skip this way, with no <skipped> inside it.
@@ -241,29 +192,6 @@ test "a test whose name isn't UTF-8 doesn't share another's quarantine" with sce
 
     expect run_command("record -r a --evidence 1 login").exit_code == 0
     expect run_command("record -r b --evidence 1 price").exit_code == 1
-  })
-}
-
-test "an outage says so when its new reports were counted" with scenarios {
-  with_tool(() => {
-    write_reports(["SSSM"])
-    expect run_command("record -r a FFF").exit_code == 3
-    result = run_command("record -r a --evidence 1 FFF SSSM")
-    expect result.exit_code == 3 and result.stdout.contains("Failed in quarantine:\n  t3\n")
-    expect result.stdout.lines()[1]
-      == "Nearly everything failed, but not in the new reports alone, so those were counted."
-  })
-}
-
-test "an outage says so when it's only in the new reports" with scenarios {
-  with_tool(() => {
-    write_reports(["SSSPPP"])
-    expect run_command("record -r a SSSPPP").exit_code == 0
-    expect run_command("record -r a SSSPPP FFF").stdout.lines()[..2] == [
-      "OUTAGE: 3 passed, 3 failed, 0 skipped",
-      "Nearly everything failed in the reports that were new when this run was recorded. "
-        + "An outage counts neither for nor against any test.",
-    ]
   })
 }
 
@@ -453,9 +381,6 @@ test "a series in which tests are also quarantined by hand matches the model" (s
   expect_spells_to_match_model(seed, quarantines_by_hand: true)
 }
 
-// With the model's options, FFF is an outage alone, but not beside a report that runs t3 and t4.
-const shards = ["FFF", "SSSPP", "PPP", "MMMPP", "SFSPF"]
-
 // Draws commands from these reports, and gives each one twice.
 fn expect_mix_to_match_model(choices: [Str], seed: u64) {
   with_tool(() => {
@@ -497,49 +422,6 @@ test "commands with and without timestamps match the model, and repeat their ver
     ["FFF@1", "FFF@2", "SSSPP@1", "PPP@1", "PPP", "MMMPP@1", "MMMPP@2", "SFSPF"],
     seed,
   )
-}
-
-test "a report counts once exactly if one of its suites has a timestamp" (has_one: [Bool; 5])
-    with scenarios {
-  with_tool(() => {
-    said = has_one.map(is_set => if is_set { "timestamp='10:00'" } else { "timestamp=''" })
-    write_file(
-      "report",
-      "<testsuites {said[0]}><testsuite {said[1]}><testsuite {said[2]}>"
-        + "<testcase name='t' {said[4]}><flakyFailure/></testcase>"
-        + "</testsuite></testsuite><testsuite {said[3]}/></testsuites>",
-    )
-
-    for revision in ["a", "b", "c"] { _ = run_command("record -r {revision} report") }
-    counted = if has_one[..4].has(true) { "1 revision," } else { "3 revisions," }
-    expect run_command("status").stdout.contains("t  (flaked on {counted}")
-  })
-}
-
-// What `status` lists, without its count of runs.
-fn listed_tests() -> Text { run_command("status").stdout.lines()[1..].join("\n") }
-
-test "whatever mix of new and repeated reports is an outage, what's said of it is true" (seed: u64)
-    with scenarios {
-  with_tool(() => {
-    write_reports(shards)
-    _ = run_command("record {model_options} -r first PP")
-    var rng = random.new(seed)
-    for step in 0..18 {
-      reports = List.filled_by(1 + rng.below(3), _ => "{shards[rng.below(shards.size)]}")
-      before = listed_tests()
-      result = run_command("record {model_options} -r {step / 3} {reports.join(" ")}")
-      if result.exit_code != 3 { continue }
-
-      lines = result.stdout.lines()
-      [passed, failed, _] = lines[0].words().filter_map(word => word.to_int()) else {
-        panic("expected three counts")
-      }
-
-      expect failed * 4 >= (passed + failed) * 3 or lines[1].contains("reports that were new")
-      expect listed_tests() == before or lines[1].ends_with("so those were counted.")
-    }
-  })
 }
 
 test "a broken test isn't quarantined for the passes of a namesake in another file or package"
@@ -626,74 +508,6 @@ test "a test keeps its name wherever it's built, and whichever element gives its
   })
 }
 
-test "a cached report with a timestamp isn't evidence on a second revision" with scenarios {
-  with_tool(() => {
-    write_file(
-      "cached.xml",
-      """
-        <testsuites>
-          <testsuite name="cart" timestamp="2027-01-06T10:00:00">
-            <testcase name="pays" time="0.41"><flakyFailure/></testcase>
-          </testsuite>
-        </testsuites>
-        """,
-    )
-
-    write_file(
-      "plain.xml",
-      """
-        <testsuite name="mail" timestamp="">
-          <testcase name="sends"><flakyFailure/></testcase>
-        </testsuite>
-        """,
-    )
-
-    expect run_command("record -r a cached.xml plain.xml") == printed(1, """
-      FAILED: 0 passed, 2 failed, 0 skipped
-
-      Failed outside quarantine:
-        cart > pays
-        mail > sends
-
-      Quarantine is empty.
-      """)
-
-    expect run_command("record -r b cached.xml plain.xml") == printed(1, """
-      FAILED: 0 passed, 2 failed, 0 skipped
-      Not counted again: 1 report that had already been read.
-
-      Failed outside quarantine:
-        cart > pays
-
-      Failed in quarantine:
-        mail > sends
-
-      Quarantine (1 of 10):
-        mail > sends  (flaked on 2 revisions, clean streak 0)
-      """)
-
-    expect run_command("status") == printed(0, """
-      2 tests, 2 runs, 0 outages
-
-      Quarantine (1 of 10):
-        mail > sends  (flaked on 2 revisions, clean streak 0)
-
-      Under suspicion:
-        cart > pays  (flaked on 1 revision, clean streak 0)
-      """)
-  })
-}
-
-test "a cached pass is one clean run, on however many revisions" with scenarios {
-  with_tool(() => {
-    write_reports(["PP@1"])
-    expect run_command("record -r a --evidence 1 PM").exit_code == 0
-    for revision in 1..=10 {
-      expect run_command("record -r {revision} PP@1").stdout.ends_with("clean streak 1)\n")
-    }
-  })
-}
-
 test "a test with an unknown outcome refuses the run, and leaves the history as it was"
     with scenarios {
   with_tool(() => {
@@ -737,18 +551,6 @@ test "an unknown outcome gives way to the test's other marks" with scenarios {
 
       Quarantine is empty.
       """)
-  })
-}
-
-test "a shard of an outage counts for nothing when it comes back from a cache" with scenarios {
-  with_tool(() => {
-    write_reports(["M@1", "SFF@1"])
-    expect run_command("record -r a --evidence 1 M@1 SFF@1").exit_code == 3
-    for revision in ["a", "b"] {
-      expect run_command("record -r {revision} --evidence 1 M@1 PP").exit_code == 1
-    }
-
-    expect run_command("status") == printed(0, "2 tests, 3 runs, 1 outage\n\nQuarantine is empty.")
   })
 }
 

@@ -16,6 +16,9 @@ pub fn results_of(letters: Str) -> Results {
   results
 }
 
+// With the model's options, FFF is an outage alone, but not beside a report that runs t3 and t4.
+pub const shards = ["FFF", "SSSPP", "PPP", "MMMPP", "SFSPF"]
+
 table child_for(outcome: Outcome) -> Str {
   :passed  => ""
   :failed  => "<failure/>"
