@@ -41,7 +41,9 @@
   run that puts a test in quarantine doesn't fail on it.
 - A run with no tests, or with any report that can't be read, is refused whole. One whose tests
   were all skipped passes.
-- A `record` with no report is refused for that, before its revision is checked for `.xml`.
+- `record` gives only its first reason for a refusal. It checks the command line, as for having no
+  report, then the revision for `.xml`, each report, `--runner-exit`, that there's a test, and last
+  the history.
 - Revisions are compared as text, without spaces around them, so a short hash isn't the long one.
 - Only `record` creates a history, and one that can't be read is never replaced.
 

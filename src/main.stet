@@ -82,6 +82,34 @@ fn read_report(file: cli.File) -> (Fingerprint, Results) {
   (Fingerprint(contents, parsed.is_timestamped), parsed.results)
 }
 
+// Reads a run's reports, unless the run has to be refused. The user only sees the first reason, so
+// a check for a likely cause comes before those for what it leads to. A runner that crashed, for
+// one, may well have written no tests.
+fn read_run(revision: Str, files: [cli.File], runner_exit: u8) -> List<(Fingerprint, Results)> {
+  // If a script's revision is unset, the first report takes its place, and would never be read.
+  if revision.lower_ascii().ends_with(".xml") {
+    fail Refusal {
+      message: "the revision {revision} ends in .xml, like a report. Was the revision left out?",
+    }
+  }
+
+  given = files.map(file => read_report(file))
+
+  shows_failure = given.any(((_, results)) => results.any((_, outcome) => outcome.has_failure))
+  if runner_exit != 0 and not shows_failure {
+    fail Refusal {
+      message: "the runner exited with {runner_exit}, but its reports show no failure",
+    }
+  }
+
+  // A runner that broke before its first test mustn't pass the build.
+  if given.all(((_, results)) => results.is_empty()) {
+    fail Refusal { message: "the run has no tests" }
+  }
+
+  given
+}
+
 fn record(history_path: Path, files: [cli.File], options: RecordOptions) -> u8 {
   // The exit code is the verdict's, and is only given once the run has been saved and printed.
   claim if succeeds {
@@ -97,27 +125,8 @@ fn record(history_path: Path, files: [cli.File], options: RecordOptions) -> u8 {
     }
   }
 
-  // If a script's revision is unset, the first report takes its place, and would never be read.
   revision = options.revision.trim()
-  if revision.lower_ascii().ends_with(".xml") {
-    fail Refusal {
-      message: "the revision {revision} ends in .xml, like a report. Was the revision left out?",
-    }
-  }
-
-  given = files.map(file => read_report(file))
-
-  shows_failure = given.any(((_, results)) => results.any((_, outcome) => outcome.has_failure))
-  if options.runner_exit != 0 and not shows_failure {
-    fail Refusal {
-      message: "the runner exited with {options.runner_exit}, but its reports show no failure",
-    }
-  }
-
-  // A runner that broke before its first test mustn't pass the build.
-  if given.all(((_, results)) => results.is_empty()) {
-    fail Refusal { message: "the run has no tests" }
-  }
+  given = read_run(revision, files, options.runner_exit)
 
   var answer: (Text, u8)? = none
   io.update(history_path, saved => {

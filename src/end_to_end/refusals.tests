@@ -124,3 +124,17 @@ test "the runner's code refuses just the runs that don't explain it, and changes
     }
   })
 }
+
+test "a run with several faults is refused for the first one that's checked" with scenarios {
+  with_tool(() => {
+    // PF isn't a history. Each command mends one fault of the one before.
+    record = "record --history PF"
+    expect run_command("{record} -r a.xml --runner-exit 1 none x") == refused_revision("a.xml")
+    expect run_command("{record} -r a --runner-exit 1 none x")
+      == refused(`"x": no such file or folder`)
+    expect run_command("{record} -r a --runner-exit 1 none") == refused(unexplained)
+    expect run_command("{record} -r a none") == refused("the run has no tests")
+    expect run_command("{record} -r a PP")
+      == refused("the history file wasn't written by this program")
+  })
+}
