@@ -8,7 +8,7 @@ import ./reports {
   passes_in, run_id,
 }
 import ./revisions { Revision }
-import ./track_record { Ineligible, TrackRecord, Turn, longer_streak }
+import ./track_record { TrackRecord, Turn, longer_streak }
 import ./verdict { Verdict, is_outage, judge }
 
 pub type History {
@@ -38,6 +38,9 @@ pub type History {
   }
 
 pub History is Bytes { is_saved = true }
+
+// A command named a test that has no record.
+pub data UnknownTest { name: TestName }
 
 // Which of a run's reports make it an outage.
 pub type Outage =
@@ -450,7 +453,7 @@ pub fn History.quarantine_by_hand(edit self, name: TestName) {
   claim identical(self, History { ..old self, tests: @tests, turns_by_hand: @turns_by_hand })
 
   turn = @last_turn() + 1
-  edit record = @tests.get(name) else fail Ineligible.unknown
+  edit record = @tests.get(name) else fail UnknownTest { name }
   if record.is_flaky() { return }
   record.mark_flaky(turn)
   @turns_by_hand += 1
@@ -463,10 +466,9 @@ pub fn History.quarantine_by_hand(edit self, name: TestName) {
   }
 }
 
-// A test that no longer runs can't earn its way back, and would hold its place for good. Returns
-// false if there's no such test.
-pub fn History.forget(edit self, name: Str) -> Bool {
-  claim result == (old @tests).has(name)
+// A test that no longer runs can't earn its way back, and would hold its place for good.
+pub fn History.forget(edit self, name: Str) {
+  claim succeeds == (old @tests).has(name)
   claim not @tests.has(name)
   claim every other: TestName {
     other == name or identical(@tests.get(other), (old @tests).get(other))
@@ -478,7 +480,7 @@ pub fn History.forget(edit self, name: Str) -> Bool {
 
   claim identical(self, History { ..old self, tests: @tests })
 
-  @tests.swap_remove(name) is not none
+  _ = @tests.swap_remove(name) else fail UnknownTest { name }
 }
 
 // The tests that relapsed in one run, and those that earned their way back.

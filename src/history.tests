@@ -136,7 +136,8 @@ test "a test that's unknown, has never passed or is broken can't be quarantined 
   before = history
   expect history.quarantine_by_hand("t0") fails :never_passed
   expect history.quarantine_by_hand("t1") fails :broken
-  expect history.quarantine_by_hand(each("t2", "t9", "t", "")) fails :unknown
+  unknown = each("t2", "t9", "t", "")
+  expect history.quarantine_by_hand(unknown) fails UnknownTest { name: unknown }
   expect history == before
 }
 

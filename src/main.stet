@@ -2,7 +2,7 @@
 import cli
 import io
 import system
-import ./history { History }
+import ./history { History, UnknownTest }
 import ./history_file { UnreadableHistory }
 import ./junit { InvalidReport, UnknownOutcome }
 import ./policy { Count, Percent, Policy, Positive }
@@ -147,34 +147,39 @@ fn show_status(history_path: Path) -> u8 {
   0
 }
 
+// Saves a change to a history that exists, and returns its answer. If it fails, nothing is saved.
+fn edit_history<T, E>(path: Path, change: readonly fn(edit History) -> T fails E) -> T {
+  var answer: T? = none
+  io.update(path, saved => {
+    var known = history_file.decode(saved else fail io.error(path, :missing))
+    answer = change(edit known)
+    history_file.encode(known)
+  })
+
+  answer else panic("an update that succeeds has run its change")
+}
+
 fn explain(reason: Ineligible, name: Str) -> Text {
   match reason {
-    :unknown => "no test is named {name}"
     :never_passed => "{name} has no pass on record, so it can't be called flaky"
     :broken => "{name} is broken, so it can't be quarantined until it passes"
   }
 }
 
 fn quarantine(history_path: Path, name: Str) -> u8 {
-  var answer = ""
-  io.update(history_path, saved => {
-    var known = history_file.decode(saved else fail io.error(history_path, :missing))
-    known.quarantine_by_hand(name) catch reason { fail Refusal { message: explain(reason, name) } }
-    answer = summary.of_place(known, name)
-    history_file.encode(known)
-  })
+  answer = edit_history(history_path, (edit known) => {
+    known.quarantine_by_hand(name)
+    summary.of_place(known, name)
+  }) catch Ineligible(reason) {
+    fail Refusal { message: explain(reason, name) }
+  }
 
   io.write_stdout(answer)
   0
 }
 
 fn forget(history_path: Path, name: Str) -> u8 {
-  io.update(history_path, saved => {
-    var known = history_file.decode(saved else fail io.error(history_path, :missing))
-    if not known.forget(name) { fail Refusal { message: "no test is named {name}" } }
-    history_file.encode(known)
-  })
-
+  edit_history(history_path, (edit known) => known.forget(name))
   0
 }
 
@@ -197,6 +202,7 @@ fn main() -> u8 {
   run_command_line(options) catch e {
     message = match e {
       Refusal(refusal) => refusal.message
+      UnknownTest(unknown) => "no test is named {unknown.name}"
       UnreadableHistory(problem) => problem.message
       io.Error(error) => "{error}"
     }

@@ -39,7 +39,7 @@ pub TrackRecord is Bytes
 pub type Event = relapsed | released
 
 // Why a test can't be quarantined by hand.
-pub type Ineligible = unknown | never_passed | broken
+pub type Ineligible = never_passed | broken
 
 pub fn TrackRecord.new() -> TrackRecord {
   claim result.has_exact_evidence() and result.clean_streak == 0
