@@ -18,14 +18,16 @@ pub type History {
   pub readonly runs: Size,  // including outages
   pub readonly outages: Size,
   pub readonly cap: Size,  // as it was last given
-  // The runs whose new reports were an outage, though all of their reports together aren't. When
-  // such a run is repeated, nothing else says which of its reports were new.
+  // The runs whose outage was `:hidden`. When such a run is repeated, nothing else says which of
+  // its reports were new.
   hidden_outages: Set<RunId> = Set(),
   // How many of the revisions were added since timestamped reports have had lasting ids. The rest
   // come first, and are from an early release, which tied every report's id to its revision.
   later_revisions: Size = 0,
-  pub readonly clean_runs: Positive = 10,  // as it was last given
-  turns_by_hand: Size = 0,                 // how many times a test has been made flaky by hand
+  // As it was last given. The default is what a history from before this field reads as, so it's
+  // part of the saved layout, and has to stay 10 even if Policy's changes.
+  pub readonly clean_runs: Positive = 10,
+  turns_by_hand: Size = 0,  // how many times a test has been made flaky by hand
 }
   claim every run in @hidden_outages {
     every id in run { @report_ids.has(id) }
@@ -45,8 +47,8 @@ pub data UnknownTest { name: TestName }
 // Which of a run's reports make it an outage.
 pub type Outage =
   | whole_run
-  | new_reports_only  // all of its reports together aren't one
-  | with_repeats      // its new reports alone aren't one, so they're learned from
+  | hidden        // its new reports are one, but the repeated ones beside them hide that
+  | with_repeats  // its new reports alone aren't one, so they're learned from
 
 // What came of recording a run.
 pub data Recorded {
@@ -106,9 +108,9 @@ pub spec fn History.agrees_with(self, policy: Policy) -> Bool {
   }
 }
 
-// Whether both tests are flaky, and the first one has the earlier turn, or the same turn and the
-// earlier name.
-pub spec fn History.was_found_before(self, first: TestName, second: TestName) -> Bool {
+// Whether both tests are flaky, and the first one is ahead in the queue for a place: it has the
+// earlier turn, or the same turn and the earlier name.
+pub spec fn History.is_ahead_of(self, first: TestName, second: TestName) -> Bool {
   @tests.get(first) is some(a)
     and a.flaky_since is some(earlier)
     and @tests.get(second) is some(b)
@@ -118,23 +120,24 @@ pub spec fn History.was_found_before(self, first: TestName, second: TestName) ->
 
 fn History.last_turn(self) -> Turn { @runs + @turns_by_hand }
 
-// Lists the flaky tests in the order that they were found, and those of one run by name.
+// Lists the flaky tests in the order of the queue. A test joins it whenever it becomes flaky: by
+// evidence, by a relapse, by passing while it's broken, or by hand. Those of one run join by name.
 pub fn History.flaky_tests(self) -> List<TestName> {
   claim every name: TestName { result.has(name) == @is_flaky(name) }
   claim result.all_distinct(name => name)
   claim every later in 0..result.size {
-    every earlier in 0..later { not @was_found_before(result[later], result[earlier]) }
+    every earlier in 0..later { not @is_ahead_of(result[later], result[earlier]) }
   }
 
   // A test that has only ever failed is never called flaky.
   claim every name in result { @has_passed(name) }
 
-  found = @tests.filter_map((name, record) => record.flaky_since.map(turn => (turn, copy name)))
-  found.sorted().map(((_, name)) => copy name)
+  queue = @tests.filter_map((name, record) => record.flaky_since.map(turn => (turn, copy name)))
+  queue.sorted().map(((_, name)) => copy name)
 }
 
 // The first flaky tests are in quarantine, and the rest wait for a place.
-pub fn History.quarantine(self) -> List<TestName> {
+pub fn History.quarantined_tests(self) -> List<TestName> {
   claim result.size <= @cap
   claim every name in result { @is_flaky(name) and @has_passed(name) }
 
@@ -151,7 +154,7 @@ pub fn History.quarantine(self) -> List<TestName> {
   // No test jumps the queue.
   claim every held in result {
     every name: TestName {
-      if @was_found_before(name, held) { result.has(name) }
+      if @is_ahead_of(name, held) { result.has(name) }
     }
   }
 
@@ -236,7 +239,7 @@ pub fn History.record(edit self, revision: Str, reports: [Report], policy: Polic
     every earlier: TestName {
       every later: TestName {
         if was.is_flaky(earlier) and not was.is_flaky(later) and @is_flaky(later) {
-          @was_found_before(earlier, later) == @is_flaky(earlier)
+          @is_ahead_of(earlier, later) == @is_flaky(earlier)
         }
       }
     }
@@ -346,7 +349,7 @@ pub fn History.record(edit self, revision: Str, reports: [Report], policy: Polic
   // Any failure outside quarantine fails the build.
   claim every report in reports {
     every name: TestName {
-      if fails_in(report.results, name) and not @quarantine().has(name) {
+      if fails_in(report.results, name) and not @quarantined_tests().has(name) {
         result.verdict.exit_code != 0
       }
     }
@@ -356,7 +359,10 @@ pub fn History.record(edit self, revision: Str, reports: [Report], policy: Polic
   spec has_outage = is_outage(news, policy)
     or is_outage(combine(reports), policy)
     or (has_no_news and was.hidden_outages.has(run_id(reports)))
-  claim if not has_outage and fails_only(reports, @quarantine()) { result.verdict.exit_code == 0 }
+  claim if not has_outage and fails_only(reports, @quarantined_tests()) {
+    result.verdict.exit_code == 0
+  }
+
   claim (result.verdict == :outage) == has_outage
   claim every run: RunId {
     @hidden_outages.has(run)
@@ -375,7 +381,7 @@ pub fn History.record(edit self, revision: Str, reports: [Report], policy: Polic
   claim (result.outage is not none) == has_outage
   claim (result.outage == :with_repeats)
     == (has_outage and not has_no_news and not is_outage(news, policy))
-  claim if result.outage is some(:whole_run | :new_reports_only) { identical(@tests, old @tests) }
+  claim if result.outage is some(:whole_run | :hidden) { identical(@tests, old @tests) }
 
   // A repeated report has no say in this, or it could hide an outage in the new ones.
   fresh = @new_results(reports)
@@ -401,11 +407,16 @@ pub fn History.record(edit self, revision: Str, reports: [Report], policy: Polic
   }
 
   is_known_outage = if is_repeat { @hidden_outages.has(run_id(reports)) } else { is_new_outage }
-  verdict = if is_known_outage { Verdict.outage } else { judge(results, @quarantine(), policy) }
+  verdict = if is_known_outage {
+    Verdict.outage
+  } else {
+    judge(results, @quarantined_tests(), policy)
+  }
+
   outage: Outage? = if verdict != :outage {
     none
   } else if not is_outage(results, policy) {
-    :new_reports_only
+    :hidden
   } else if is_repeat or is_new_outage {
     :whole_run
   } else {
@@ -442,7 +453,7 @@ pub fn History.quarantine_by_hand(edit self, name: TestName) {
 
   // It never takes another test's place, or changes another test's record.
   claim if was.has_no_future_turn() {
-    every held in was.quarantine() { @quarantine().has(held) }
+    every held in was.quarantined_tests() { @quarantined_tests().has(held) }
   }
 
   claim every other: TestName {
@@ -458,11 +469,7 @@ pub fn History.quarantine_by_hand(edit self, name: TestName) {
   record.mark_flaky(turn)
   @turns_by_hand += 1
   prove if was.has_no_future_turn() { @flaky_tests() == was.flaky_tests() + [name] } by {
-    same_members_sorted(
-      @flaky_tests(),
-      was.flaky_tests() + [name],
-      (a, b) => @was_found_before(a, b),
-    )
+    same_members_sorted(@flaky_tests(), was.flaky_tests() + [name], (a, b) => @is_ahead_of(a, b))
   }
 }
 

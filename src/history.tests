@@ -16,20 +16,20 @@ test "a flaky test beyond the cap fails the build until it gets a place" {
   var history = History()
   expect history.run("a", "PMP").verdict == :passed
   expect history.run("b", "MPP").verdict == :failed
-  expect history.flaky_tests() == ["t1", "t0"] and history.quarantine() == ["t1"]
+  expect history.flaky_tests() == ["t1", "t0"] and history.quarantined_tests() == ["t1"]
 
   recorded = history.run("c", "FPP")
   expect recorded.released == ["t1"] and recorded.verdict == :passed
-  expect history.quarantine() == ["t0"]
+  expect history.quarantined_tests() == ["t0"]
 }
 
 test "a lower cap sends the latest tests back to wait" {
   var history = History()
   history.run("a", "PMP", Policy { ..strict, cap: 2 })
   history.run("b", "MFP", Policy { ..strict, cap: 2 })
-  expect history.quarantine() == ["t1", "t0"]
+  expect history.quarantined_tests() == ["t1", "t0"]
   expect history.run("c", "FFP").verdict == :failed
-  expect history.quarantine() == ["t1"]
+  expect history.quarantined_tests() == ["t1"]
 }
 
 test "a rerun that passes after an outage is no evidence" {
@@ -75,7 +75,7 @@ test "a broken test gives up its place at once, and queues again when it passes"
   var history = History()
   history.run("a", "MMP", impatient)
   expect history.run("b", "FSP", impatient).verdict == :failed
-  expect history.flaky_tests() == ["t1"] and history.quarantine() == ["t1"]
+  expect history.flaky_tests() == ["t1"] and history.quarantined_tests() == ["t1"]
 
   history.run("c", "PSP", impatient)
   expect history.flaky_tests() == ["t1", "t0"]
@@ -95,7 +95,7 @@ test "a lower --broken-after applies from a test's next failure" {
   history.run("a", "MP")
   history.run("b", "FP")
   history.run("c", "SP", impatient)
-  expect history.quarantine() == ["t0"]
+  expect history.quarantined_tests() == ["t0"]
   expect history.run("b", "FP", impatient).verdict == :failed
 }
 
@@ -114,7 +114,7 @@ test "a test that's quarantined by hand queues behind earlier ones, and ahead of
   history.run("b", "MSSSS")
   history.quarantine_by_hand("t2")
   expect history.flaky_tests() == ["t4", "t3", "t1", "t0", "t2"]
-  expect history.quarantine() == ["t4"] and history.runs == 2
+  expect history.quarantined_tests() == ["t4"] and history.runs == 2
 }
 
 test "naming a test that's already flaky changes nothing" {
@@ -155,9 +155,9 @@ test "a test that's quarantined by hand keeps its strikes, so its next failure m
   history.run("b", "FP", impatient)
   history.quarantine_by_hand("t0")
   history.run("c", "SP", impatient)
-  expect history.quarantine() == ["t0"]
+  expect history.quarantined_tests() == ["t0"]
   expect history.run("b", "FP", impatient).verdict == :failed and history.tests["t0"].is_broken
 
   history.run("d", "PP", impatient)
-  expect history.quarantine() == ["t0"] and history.tests["t0"].flaked_on == []
+  expect history.quarantined_tests() == ["t0"] and history.tests["t0"].flaked_on == []
 }

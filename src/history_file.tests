@@ -28,7 +28,7 @@ const first_layout = """
 
 test "a history from the first release is still read" {
   history = decode(saved_history(first_layout))
-  expect history.quarantine() == ["a", "b", "c"] and history.tests["d"].clean_streak == 2
+  expect history.quarantined_tests() == ["a", "b", "c"] and history.tests["d"].clean_streak == 2
   expect (history.runs, history.outages, history.report_ids.size) == (3, 1, 3)
 }
 

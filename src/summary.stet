@@ -3,7 +3,7 @@ import ./history { History, Outage, Recorded }
 import ./reports { TestName }
 
 pub fn of_run(history: History, recorded: Recorded) -> Text {
-  quarantine = Set.of(history.quarantine())
+  quarantine = Set.of(history.quarantined_tests())
   failures = recorded.results.filter((_, outcome) => outcome.has_failure).keys().sorted()
 
   headline(recorded)
@@ -30,7 +30,7 @@ pub fn of_history(history: History) -> Text {
 
 // Says where a flaky test stands in the queue.
 pub fn of_place(history: History, name: Str) -> Text {
-  if history.quarantine().has(name) {
+  if history.quarantined_tests().has(name) {
     "Quarantined: {name}\n"
   } else {
     "Waiting for a place: {name}\n"
@@ -58,7 +58,7 @@ fn explain(outage: Outage) -> Text {
   ignored = "An outage counts neither for nor against any test."
   match outage {
     :whole_run => "Nearly everything failed. {ignored}"
-    :new_reports_only =>
+    :hidden =>
       "Nearly everything failed in the reports that were new when this run was recorded. {ignored}"
     :with_repeats =>
       "Nearly everything failed, but not in the new reports alone, so those were counted."
@@ -67,7 +67,7 @@ fn explain(outage: Outage) -> Text {
 
 fn flaky_sections(history: History) -> Text {
   lines = history.flaky_tests().map(name => describe(history, name))
-  held = history.quarantine().size
+  held = history.quarantined_tests().size
   quarantine = if held == 0 {
     "\nQuarantine is empty.\n"
   } else {
