@@ -215,6 +215,30 @@ pub fn History.id_of(self, report: Fingerprint, revision: Str) -> u64 {
 
 pub fn History.has_read(self, report: Report) -> Bool { @report_ids.has(report.id) }
 
+// Decides whether a run that's about to be recorded is an outage, and of which kind. `fresh` is
+// what its new reports say, and `results` what all of them do.
+fn History.outage_of(
+  self,
+  reports: [Report],
+  fresh: Results,
+  results: Results,
+  policy: Policy,
+) -> Outage? {
+  is_one_together = is_outage(results, policy)
+  if reports.all(report => @has_read(report)) {
+    if is_one_together { return :whole_run }
+    return if @hidden_outages.has(run_id(reports)) { :hidden } else { none }
+  }
+
+  // The new reports are also judged alone, or repeated ones could hide an outage in them.
+  match (is_outage(fresh, policy), is_one_together) {
+    (true, true) => :whole_run
+    (true, false) => :hidden
+    (false, true) => :with_repeats
+    (false, false) => none
+  }
+}
+
 pub fn History.record(edit self, revision: Str, reports: [Report], policy: Policy) -> Recorded {
   spec was = old self
   spec news = was.new_results(reports)
@@ -383,46 +407,32 @@ pub fn History.record(edit self, revision: Str, reports: [Report], policy: Polic
     == (has_outage and not has_no_news and not is_outage(news, policy))
   claim if result.outage is some(:whole_run | :hidden) { identical(@tests, old @tests) }
 
-  // A repeated report has no say in this, or it could hide an outage in the new ones.
   fresh = @new_results(reports)
-  is_new_outage = is_outage(fresh, policy)
+  results = combine(reports)
   repeated_reports = reports.count(report => @has_read(report))
-  is_repeat = repeated_reports == reports.size
+  outage = @outage_of(reports, fresh, results, policy)
 
   @cap = policy.cap
   @clean_runs = policy.clean_runs
-  results = combine(reports)
   var events = Events { relapsed: [], released: [] }
-  if not is_repeat {
+  if repeated_reports < reports.size {
     @report_ids.extend(reports.map(report => report.id))
     @runs += 1
-    if is_new_outage {
-      @outages += 1
-      if not is_outage(results, policy) { @hidden_outages.add(run_id(reports)) }
-    } else {
-      if @revisions.add(revision) { @later_revisions += 1 }
-      number = @revisions.position(revision) else panic("the revision was just added")
-      events = learn(edit @tests, fresh, number, @last_turn(), policy)
+    match outage {
+      none | some(:with_repeats) => {
+        if @revisions.add(revision) { @later_revisions += 1 }
+        number = @revisions.position(revision) else panic("the revision was just added")
+        events = learn(edit @tests, fresh, number, @last_turn(), policy)
+      }
+      some(:whole_run) => @outages += 1
+      some(:hidden) => {
+        @outages += 1
+        @hidden_outages.add(run_id(reports))
+      }
     }
   }
 
-  is_known_outage = if is_repeat { @hidden_outages.has(run_id(reports)) } else { is_new_outage }
-  verdict = if is_known_outage {
-    Verdict.outage
-  } else {
-    judge(results, @quarantined_tests(), policy)
-  }
-
-  outage: Outage? = if verdict != :outage {
-    none
-  } else if not is_outage(results, policy) {
-    :hidden
-  } else if is_repeat or is_new_outage {
-    :whole_run
-  } else {
-    :with_repeats
-  }
-
+  verdict = if outage is none { judge(results, @quarantined_tests()) } else { Verdict.outage }
   Recorded {
     verdict,
     outage,

@@ -30,10 +30,11 @@ pub fn is_outage(results: Results, policy: Policy) -> Bool {
   failures >= policy.outage_failures and failures * 100 >= ran * policy.outage_percent
 }
 
-pub fn judge(results: Results, quarantine: [TestName], policy: Policy) -> Verdict {
-  claim (result == :outage) == is_outage(results, policy)
+// Judges a run that isn't an outage.
+pub fn judge(results: Results, quarantine: [TestName]) -> Verdict {
+  claim result != :outage
 
-  // Any failure outside quarantine fails the build, and nothing else does but an outage.
+  // Any failure outside quarantine fails the build, and nothing else does.
   claim every name: TestName {
     if fails_in(results, name) and not quarantine.has(name) { result.exit_code != 0 }
   }
@@ -42,7 +43,6 @@ pub fn judge(results: Results, quarantine: [TestName], policy: Policy) -> Verdic
     any name, _ in results { fails_in(results, name) and not quarantine.has(name) }
   }
 
-  if is_outage(results, policy) { return :outage }
   excused = Set.of(quarantine)
   is_blocked = results.any((name, outcome) => outcome.has_failure and not excused.has(name))
   if is_blocked { :failed } else { :passed }

@@ -1,7 +1,13 @@
+import ./history { History }
+import ./reports { Report }
 import ./samples { results_of }
 
+// The verdict on a run, in a history that has just these tests in quarantine.
 fn verdict_of(letters: Str, quarantine: [TestName] = []) -> Verdict {
-  judge(results_of(letters), quarantine, Policy {})
+  var history = History()
+  _ = history.record("a", [Report { id: 1, results: results_of("PPP") }], Policy {})
+  for name in quarantine { history.quarantine_by_hand(name) }
+  history.record("b", [Report { id: 2, results: results_of(letters) }], Policy {}).verdict
 }
 
 test "only a failure outside quarantine fails the build" {
