@@ -239,12 +239,17 @@ fn History.outage_of(
   }
 }
 
+// Takes in one run, and judges it. The claims go by subject: the run itself, repeats, outages,
+// streaks and release, evidence and relapses, broken tests, the queue, and the verdict.
 pub fn History.record(edit self, revision: Str, reports: [Report], policy: Policy) -> Recorded {
   spec was = old self
   spec news = was.new_results(reports)
   spec has_no_news = reports.all(report => was.has_read(report))
+  spec has_outage = is_outage(news, policy)
+    or is_outage(combine(reports), policy)
+    or (has_no_news and was.hidden_outages.has(run_id(reports)))
 
-  claim @cap == policy.cap and @clean_runs == policy.clean_runs
+  // --- The run itself ---
 
   // Each test takes in what the new reports say of it, and nothing that a repeated one does.
   claim if not is_outage(news, policy) and not has_no_news {
@@ -258,22 +263,15 @@ pub fn History.record(edit self, revision: Str, reports: [Report], policy: Polic
     @runs == was.runs + 1 and @outages == was.outages + Int(is_outage(news, policy))
   }
 
-  // A test that becomes flaky queues behind every one that already was, by a run or by hand.
-  claim if was.has_no_future_turn() {
-    every earlier: TestName {
-      every later: TestName {
-        if was.is_flaky(earlier) and not was.is_flaky(later) and @is_flaky(later) {
-          @is_ahead_of(earlier, later) == @is_flaky(earlier)
-        }
-      }
-    }
-  }
+  claim @cap == policy.cap and @clean_runs == policy.clean_runs
 
   // A revision keeps its number.
   claim every known in was.revisions { @revisions.position(known) == was.revisions.position(known) }
 
   // The early revisions stay early, and no others join them.
   claim @revisions.size - @later_revisions == was.revisions.size - was.later_revisions
+
+  // --- Repeats ---
 
   // Reading a report twice changes no count.
   claim every id: u64 {
@@ -288,6 +286,30 @@ pub fn History.record(edit self, revision: Str, reports: [Report], policy: Polic
   claim every name: TestName {
     if outcome_in(news, name) == :skipped { identical(@record_of(name), was.record_of(name)) }
   }
+
+  // --- Outages ---
+
+  // An outage counts neither for nor against any test, and never passes the build.
+  claim if is_outage(news, policy) {
+    identical(@tests, old @tests) and result.verdict.exit_code != 0
+  }
+
+  // The kind of outage says truly whether the run was learned from.
+  claim (result.outage is not none) == has_outage
+  claim (result.outage == :with_repeats)
+    == (has_outage and not has_no_news and not is_outage(news, policy))
+  claim if result.outage is some(:whole_run | :hidden) { identical(@tests, old @tests) }
+
+  // Just the hidden outages are remembered.
+  claim every run: RunId {
+    @hidden_outages.has(run)
+      == (was.hidden_outages.has(run)
+        or (run == run_id(reports)
+          and is_outage(news, policy)
+          and not is_outage(combine(reports), policy)))
+  }
+
+  // --- Streaks and release ---
 
   // A test that didn't pass in a new report gains no pass, and adds nothing to its streak.
   claim every name: TestName {
@@ -306,31 +328,6 @@ pub fn History.record(edit self, revision: Str, reports: [Report], policy: Polic
     if fails_in(news, name) and not is_outage(news, policy) { @clean_streak(name) == 0 }
   }
 
-  // A test stops being trusted exactly when new evidence leaves it with enough, or is a relapse.
-  claim every name: TestName {
-    if was.is_trusted(name) {
-      @is_trusted(name)
-        != (@evidence(name) > was.evidence(name)
-          and (@evidence(name) >= policy.evidence or was.record_of(name).probation is not none))
-    }
-  }
-
-  claim if was.agrees_with(policy) { @agrees_with(policy) }
-
-  // The tests that are named as released are just those that were, each once.
-  claim every name: TestName {
-    result.released.has(name) == (not was.is_trusted(name) and @is_trusted(name))
-  }
-
-  claim result.released.all_distinct(name => name)
-
-  // So are those that are named as relapsed.
-  claim every name: TestName {
-    result.relapsed.has(name) == (@relapses(name) > was.relapses(name))
-  }
-
-  claim result.relapsed.all_distinct(name => name)
-
   // No flaky or broken test is let go before it has had enough clean runs.
   claim every name: TestName {
     if not was.is_trusted(name) and @is_trusted(name) {
@@ -347,6 +344,26 @@ pub fn History.record(edit self, revision: Str, reports: [Report], policy: Polic
     }
   }
 
+  // The tests that are named as released are just those that were, each once.
+  claim every name: TestName {
+    result.released.has(name) == (not was.is_trusted(name) and @is_trusted(name))
+  }
+
+  claim result.released.all_distinct(name => name)
+
+  // --- Evidence and relapses ---
+
+  // A test stops being trusted exactly when new evidence leaves it with enough, or is a relapse.
+  claim every name: TestName {
+    if was.is_trusted(name) {
+      @is_trusted(name)
+        != (@evidence(name) > was.evidence(name)
+          and (@evidence(name) >= policy.evidence or was.record_of(name).probation is not none))
+    }
+  }
+
+  claim if was.agrees_with(policy) { @agrees_with(policy) }
+
   // Failures alone are no relapse. It takes a pass and a failure on this very revision.
   claim every name: TestName {
     if @relapses(name) > was.relapses(name) {
@@ -355,6 +372,15 @@ pub fn History.record(edit self, revision: Str, reports: [Report], policy: Polic
         and @record_of(name).has_both_on(number)
     }
   }
+
+  // The tests that are named as relapsed are just those that did, each once.
+  claim every name: TestName {
+    result.relapsed.has(name) == (@relapses(name) > was.relapses(name))
+  }
+
+  claim result.relapsed.all_distinct(name => name)
+
+  // --- Broken tests ---
 
   // Only a pass that counts ends a test's being broken, and any such pass does.
   claim every name: TestName {
@@ -370,6 +396,23 @@ pub fn History.record(edit self, revision: Str, reports: [Report], policy: Polic
     }
   }
 
+  // --- The queue ---
+
+  // A test that becomes flaky queues behind every one that already was, by a run or by hand.
+  claim if was.has_no_future_turn() {
+    every earlier: TestName {
+      every later: TestName {
+        if was.is_flaky(earlier) and not was.is_flaky(later) and @is_flaky(later) {
+          @is_ahead_of(earlier, later) == @is_flaky(earlier)
+        }
+      }
+    }
+  }
+
+  // --- The verdict ---
+
+  claim (result.verdict == :outage) == has_outage
+
   // Any failure outside quarantine fails the build.
   claim every report in reports {
     every name: TestName {
@@ -380,32 +423,9 @@ pub fn History.record(edit self, revision: Str, reports: [Report], policy: Polic
   }
 
   // A run with no outage and no such failure passes.
-  spec has_outage = is_outage(news, policy)
-    or is_outage(combine(reports), policy)
-    or (has_no_news and was.hidden_outages.has(run_id(reports)))
   claim if not has_outage and fails_only(reports, @quarantined_tests()) {
     result.verdict.exit_code == 0
   }
-
-  claim (result.verdict == :outage) == has_outage
-  claim every run: RunId {
-    @hidden_outages.has(run)
-      == (was.hidden_outages.has(run)
-        or (run == run_id(reports)
-          and is_outage(news, policy)
-          and not is_outage(combine(reports), policy)))
-  }
-
-  // An outage counts neither for nor against any test, and never passes the build.
-  claim if is_outage(news, policy) {
-    identical(@tests, old @tests) and result.verdict.exit_code != 0
-  }
-
-  // The kind of outage says truly whether the run was learned from.
-  claim (result.outage is not none) == has_outage
-  claim (result.outage == :with_repeats)
-    == (has_outage and not has_no_news and not is_outage(news, policy))
-  claim if result.outage is some(:whole_run | :hidden) { identical(@tests, old @tests) }
 
   fresh = @new_results(reports)
   results = combine(reports)
