@@ -161,7 +161,7 @@ pub spec fn TrackRecord.follows(
     and @relapses == (if is_cleared { 0 } else { before.relapses + Int(is_relapse) })
 }
 
-// Takes in the test's outcome in one run.
+// Takes in the test's outcome in one run. The order of the steps matters, and each says why.
 pub fn TrackRecord.observe(
   edit self,
   outcome: Outcome,
@@ -216,35 +216,72 @@ pub fn TrackRecord.observe(
       and @clean_streak >= longer_streak(policy.clean_runs, old @relapses))
 
   if outcome == :skipped { return none }
-  is_new_revision = not @passed_on.has(revision) and not @failed_on.has(revision)
-  if outcome.has_pass { @strikes = 0 } else if is_new_revision { @strikes += 1 }
+
+  // A strike goes by what was on record before this run, so it's counted first.
+  @count_strike(outcome, revision)
+
+  // Evidence comes before the streak, since a pass that shows a test to be flaky isn't a clean one.
+  finding = @add_to_record(outcome, revision, turn, policy)
+
+  // So does mending, so that the pass which mends a test can also release it.
+  if outcome.has_pass { @mend(turn) }
+  if outcome == :passed and finding is none { return @count_clean_run(policy) }
+
+  // Breaking comes last, so that the failure which makes a test flaky can also break it.
+  @end_streak(policy)
+  if finding == :relapse { :relapsed } else { none }
+}
+
+fn TrackRecord.count_strike(edit self, outcome: Outcome, revision: Revision) {
+  if outcome.has_pass {
+    @strikes = 0
+  } else if not @passed_on.has(revision) and not @failed_on.has(revision) {
+    @strikes += 1
+  }
+}
+
+// New evidence, which during probation is a relapse.
+type Finding = evidence | relapse
+
+// Puts the outcome on record. If that's new evidence, it may make the test flaky.
+fn TrackRecord.add_to_record(
+  edit self,
+  outcome: Outcome,
+  revision: Revision,
+  turn: Turn,
+  policy: Policy,
+) -> Finding? {
   if outcome.has_pass { @passed_on.add(revision) }
   if outcome.has_failure { @failed_on.add(revision) }
-
   is_new_evidence =
     @passed_on.has(revision) and @failed_on.has(revision) and not @flaked_on.has(revision)
-  is_relapse = is_new_evidence and @probation is not none
-  if is_new_evidence { @flaked_on.push(revision) }
-  if is_relapse {
+  if not is_new_evidence { return none }
+
+  @flaked_on.push(revision)
+  if @probation is not none {
     @probation = none
     @relapses += 1
     @flaky_since = turn
-  } else if is_new_evidence and @is_trusted() and @flaked_on.size >= policy.evidence {
-    @flaky_since = turn
+    return :relapse
   }
 
-  // A pass that shows a test to be flaky isn't a clean one.
-  is_clean = outcome == :passed and not is_new_evidence
-  @clean_streak = if is_clean { @clean_streak + 1 } else { 0 }
-  @probation = @probation.map(count => if is_clean { count + 1 } else { 0 })
+  if @is_trusted() and @flaked_on.size >= policy.evidence { @flaky_since = turn }
+  :evidence
+}
 
-  if @is_broken and outcome.has_pass {
-    @is_broken = false
-    @flaky_since = turn
-  } else if @is_flaky() and @strikes >= policy.broken_after {
-    @is_broken = true
-    @flaky_since = none
-  }
+// A broken test that has passed is flaky again, at the back of the queue.
+fn TrackRecord.mend(edit self, turn: Turn) {
+  if not @is_broken { return }
+  @is_broken = false
+  @flaky_since = turn
+}
+
+fn TrackRecord.count_clean_run(edit self, policy: Policy) -> Event? {
+  proved require not @is_broken
+
+  // This comes before the release, whose own run doesn't count toward its probation.
+  @clean_streak += 1
+  @probation = @probation.map(count => count + 1)
 
   is_released = @is_flaky() and @clean_streak >= @streak_needed(policy.clean_runs)
   if is_released {
@@ -254,12 +291,23 @@ pub fn TrackRecord.observe(
     @probation = 0
   }
 
-  if is_clean and @probation is some(count) and count >= policy.probation {
+  // This comes after it, so that a probation of 0 ends in the run that starts it.
+  if @probation is some(count) and count >= policy.probation {
     @probation = none
     @relapses = 0
   }
 
-  if is_released { :released } else if is_relapse { :relapsed } else { none }
+  if is_released { :released } else { none }
+}
+
+// Takes in a run that wasn't clean, which breaks a flaky test that has enough strikes.
+fn TrackRecord.end_streak(edit self, policy: Policy) {
+  @clean_streak = 0
+  if @probation is not none { @probation = 0 }
+  if @is_flaky() and @strikes >= policy.broken_after {
+    @is_broken = true
+    @flaky_since = none
+  }
 }
 
 // Whether this is what quarantining by hand makes of the record `before`.
