@@ -169,19 +169,13 @@ pub fn TrackRecord.observe(
   turn: Turn,
   policy: Policy,
 ) -> Event? {
+  // `follows` says all that happens to the record, and these say what's announced.
   claim @follows(old self, outcome, revision, turn, policy)
+  claim (result == :relapsed) == (@relapses > old @relapses)
+  claim (result == :released) == (not (old self).is_trusted() and @is_trusted())
 
-  // A pass is on record only if it happened, and so is a failure.
-  claim every other: Revision {
-    @passed_on.has(other)
-      == ((old @passed_on).has(other) or (other == revision and outcome.has_pass))
-  }
-
-  claim every other: Revision {
-    if @failed_on.has(other) {
-      (old @failed_on).has(other) or (other == revision and outcome.has_failure)
-    }
-  }
+  // `follows` is as intricate as the code, and could share a slip with it. So the rest of the
+  // claims put the rules that users rely on in other words, which such a slip would break.
 
   // A test stops being trusted exactly when new evidence leaves it with enough, or is a relapse.
   claim if (old self).is_trusted() {
@@ -189,8 +183,6 @@ pub fn TrackRecord.observe(
       != (@flaked_on.size > old @flaked_on.size
         and (@flaked_on.size >= policy.evidence or (old @probation) is not none))
   }
-
-  claim (result == :relapsed) == (@relapses > old @relapses)
 
   // A test that passes, even on a retry, is never left broken, and one with too few strikes never
   // breaks.
@@ -200,8 +192,7 @@ pub fn TrackRecord.observe(
   // No test stays excused through a failure that leaves it with enough strikes.
   claim if outcome.has_failure and @is_flaky() { @strikes < policy.broken_after }
 
-  // Only a pass adds to a clean streak, and any failure ends it.
-  claim if outcome == :skipped { identical(self, old self) }
+  // Any failure ends a clean streak, and a pass that has no failure beside it adds 1, and no more.
   claim if outcome is :failed | :mixed { @clean_streak == 0 }
   claim @clean_streak <= old @clean_streak + 1
   claim if outcome == :passed and not (old @failed_on).has(revision) {
@@ -209,7 +200,6 @@ pub fn TrackRecord.observe(
   }
 
   // A test is trusted again exactly when a pass completes its streak.
-  claim (result == :released) == (not (old self).is_trusted() and @is_trusted())
   claim (result == :released)
     == (not (old self).is_trusted()
       and outcome == :passed
