@@ -2,6 +2,7 @@
 // failure or make up a pass.
 import scan
 import system
+import ./marks { is_pass_word, mark_of }
 import ./reports { Outcome, Results, TestName }
 import ./xml_tags { Element }
 
@@ -26,7 +27,7 @@ type Scope {
   kind: Kind,
   origin: Origin = Origin {},
   names: List<Text> = [],          // what it adds to a test's full name
-  outcome: Outcome = :passed,      // the worst that it or its children state
+  mark: Outcome? = none,           // the worst on it or inside it
   unknown_words: List<Text> = [],  // in a test's status or result
   declared_failures: i128 = 0,     // by its attributes
   listed_failures: i128 = 0,       // by the elements inside it
@@ -100,21 +101,21 @@ fn Reader.close(edit self) {
   scope = @scopes.pop() else panic("only an open element is closed")
   if scope.kind == :test_case {
     name = @name_of(scope.origin, scope.names)
-    if scope.outcome == :passed and not scope.unknown_words.is_empty() {
+    if scope.mark is none and not scope.unknown_words.is_empty() {
       fail UnknownOutcome { name, words: scope.unknown_words }
     }
 
-    @add_result(name, scope.outcome)
+    @add_result(name, scope.mark else :passed)
   }
 
   if scope.kind == :suite
-      and (scope.outcome.has_failure or scope.declared_failures > scope.listed_failures) {
+      and (scope.is_marked_failed() or scope.declared_failures > scope.listed_failures) {
     @add_result(@name_of(scope.origin, scope.names + [stray_failure]), :failed)
   }
 
   if edit @scopes.last() is some(parent) {
     parent.listed_failures += max(scope.listed_failures, scope.declared_failures)
-    if scope.kind == :other { parent.outcome = worse(parent.outcome, scope.outcome) }
+    if scope.kind == :other and scope.mark is some(mark) { parent.add_mark(mark) }
   }
 }
 
@@ -148,59 +149,40 @@ fn scope_of(element: Element, parent: Kind?) -> Scope {
       declared_failures: declared_failures(element),
     }
     "testcase" => test_scope(element)
-    name if parent == :test_case => scope_stating(outcome_of_child(name))
-    name => scope_stating(outcome_of_element(name))
+    name => scope_stating(mark_of(name, if parent == :test_case { :child } else { :elsewhere }))
   }
 }
 
-fn scope_stating(outcome: Outcome) -> Scope {
-  Scope { kind: :other, outcome, declared_failures: if outcome.has_failure { 1 } else { 0 } }
+fn scope_stating(mark: Outcome?) -> Scope {
+  Scope {
+    kind: :other,
+    mark,
+    declared_failures: if mark is some(:failed | :mixed) { 1 } else { 0 },
+  }
 }
 
 fn test_scope(test_case: Element) -> Scope {
-  var outcome = Outcome.passed, unknown_words = List<Text>()
+  var scope = Scope {
+    kind: :test_case,
+    names: [test_case.attribute("classname"), test_case.attribute("name")],
+  }
+
   for attribute in ["status", "result"] {
     word = test_case.attribute(attribute)
-    match outcome_of_word(word.lower_ascii()) {
-      some(stated) => outcome = worse(outcome, stated)
-      none => unknown_words.push(word)
+    if is_pass_word(word) { continue }
+    match mark_of(word, :attribute) {
+      some(mark) => scope.add_mark(mark)
+      none => scope.unknown_words.push(word)
     }
   }
 
-  Scope {
-    ..scope_stating(outcome),
-    kind: :test_case,
-    names: [test_case.attribute("classname"), test_case.attribute("name")],
-    unknown_words,
-  }
+  if scope.is_marked_failed() { scope.declared_failures = 1 }
+  scope
 }
 
-table outcome_of_word(word: Str) -> Outcome? {
-  "" or "run" or "completed"             => :passed
-  "pass" or "passed" or "success" or "successful" or "ok" => :passed
-  "fail" or "failed" or "failure" or "error" or "errored" or "timeout" => :failed
-  "skip" or "skipped" or "notrun" or "disabled" => :skipped
-  "ignored" or "pending" or "suppressed" => :skipped
-  else                                   => none
-}
+fn Scope.add_mark(edit self, mark: Outcome) { @mark = worse(@mark else mark, mark) }
 
-// A test's own child may have a prefix, be in either case, or be named by a word for its outcome.
-fn outcome_of_child(name: Str) -> Outcome {
-  word = (name.cut_last(':').1 else name).lower_ascii()
-  match word {
-    "rerunfailure" | "rerunerror" => :failed
-    "flakyfailure" | "flakyerror" => :mixed
-    else => outcome_of_word(word) else :passed
-  }
-}
-
-// Elsewhere only these exact names count, since a test's output may hold any XML.
-table outcome_of_element(name: Str) -> Outcome {
-  "failure" or "error" or "rerunFailure" or "rerunError" => :failed
-  "flakyFailure" or "flakyError" => :mixed
-  "skipped"                      => :skipped
-  else                           => :passed
-}
+fn Scope.is_marked_failed(self) -> Bool { @mark is some(mark) and mark.has_failure }
 
 table severity(outcome: Outcome) -> Int {
   :passed  => 0
