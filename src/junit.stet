@@ -29,7 +29,7 @@ type Scope {
   names: List<Text> = [],          // what it adds to a test's full name
   mark: Outcome? = none,           // the worst on it or inside it
   unknown_words: List<Text> = [],  // in a test's status or result
-  declared_failures: i128 = 0,     // by its attributes
+  declared_failures: i128 = 0,     // by a suite's attributes
   listed_failures: i128 = 0,       // by the elements inside it
 }
 
@@ -99,23 +99,28 @@ fn Reader.origin_of(self, element: Element) -> Origin {
 fn Reader.close(edit self) {
   @refuse_missing_report()
   scope = @scopes.pop() else panic("only an open element is closed")
-  if scope.kind == :test_case {
-    name = @name_of(scope.origin, scope.names)
-    if scope.mark is none and not scope.unknown_words.is_empty() {
-      fail UnknownOutcome { name, words: scope.unknown_words }
-    }
-
-    @add_result(name, scope.mark else :passed)
+  match scope.kind {
+    :test_case => @finish_test(scope)
+    :suite => @finish_suite(scope)
+    :other => {}
   }
 
-  if scope.kind == :suite
-      and (scope.is_marked_failed() or scope.declared_failures > scope.listed_failures) {
-    @add_result(@name_of(scope.origin, scope.names + [stray_failure]), :failed)
+  if edit @scopes.last() is some(parent) { parent.add_child(scope) }
+}
+
+fn Reader.finish_test(edit self, test_case: Scope) {
+  name = @name_of(test_case.origin, test_case.names)
+  if test_case.mark is none and not test_case.unknown_words.is_empty() {
+    fail UnknownOutcome { name, words: test_case.unknown_words }
   }
 
-  if edit @scopes.last() is some(parent) {
-    parent.listed_failures += max(scope.listed_failures, scope.declared_failures)
-    if scope.kind == :other and scope.mark is some(mark) { parent.add_mark(mark) }
+  @add_result(name, test_case.mark else :passed)
+}
+
+// A suite fails by itself if it's marked as failed, or declares more failures than it lists.
+fn Reader.finish_suite(edit self, suite: Scope) {
+  if suite.is_marked_failed() or suite.declared_failures > suite.listed_failures {
+    @add_result(@name_of(suite.origin, suite.names + [stray_failure]), :failed)
   }
 }
 
@@ -149,15 +154,10 @@ fn scope_of(element: Element, parent: Kind?) -> Scope {
       declared_failures: declared_failures(element),
     }
     "testcase" => test_scope(element)
-    name => scope_stating(mark_of(name, if parent == :test_case { :child } else { :elsewhere }))
-  }
-}
-
-fn scope_stating(mark: Outcome?) -> Scope {
-  Scope {
-    kind: :other,
-    mark,
-    declared_failures: if mark is some(:failed | :mixed) { 1 } else { 0 },
+    name => Scope {
+      kind: :other,
+      mark: mark_of(name, if parent == :test_case { :child } else { :elsewhere }),
+    }
   }
 }
 
@@ -176,13 +176,27 @@ fn test_scope(test_case: Element) -> Scope {
     }
   }
 
-  if scope.is_marked_failed() { scope.declared_failures = 1 }
   scope
 }
 
 fn Scope.add_mark(edit self, mark: Outcome) { @mark = worse(@mark else mark, mark) }
 
 fn Scope.is_marked_failed(self) -> Bool { @mark is some(mark) and mark.has_failure }
+
+// How many of the failures that the suites around it declare are explained by this element. Those
+// that a suite only declares count, since they've been reported as its own.
+fn Scope.explained_failures(self) -> i128 {
+  match @kind {
+    :suite => max(@listed_failures, @declared_failures)
+    :test_case | :other => max(@listed_failures, if @is_marked_failed() { 1 } else { 0 })
+  }
+}
+
+// A mark passes outward only as far as the nearest test or suite.
+fn Scope.add_child(edit self, child: Scope) {
+  @listed_failures += child.explained_failures()
+  if child.kind == :other and child.mark is some(mark) { @add_mark(mark) }
+}
 
 table severity(outcome: Outcome) -> Int {
   :passed  => 0
