@@ -4,7 +4,7 @@ import scan
 import system
 import ./marks { is_pass_word, mark_of }
 import ./reports { Outcome, Results, TestName }
-import ./xml_tags { Element }
+import ./xml_tags { Element, Tag }
 
 pub data Parsed { results: Results, is_timestamped: Bool }
 
@@ -37,7 +37,7 @@ type Reader {
   scopes: List<Scope> = [],
   results: Results = Results(),
   has_root: Bool = false,
-  awaits_report: Bool = false,  // after a declaration, until a suite opens
+  awaits_report: Bool = false,  // whether the last tag was a declaration that begins one
   is_timestamped: Bool = false,
 }
 
@@ -46,30 +46,36 @@ pub fn parse(contents: [u8]) -> Parsed {
 
   // A report needn't be UTF-8. This gives each other byte a character of its own, so that different
   // names stay different.
-  xml_tags.each_tag(system.decode_file_name(contents), tag => match tag {
-    :open(element) => reader.open(element)
-    :close => reader.close()
-    :declaration => reader.begin_report()
-  }) catch scan.ParseError(e) {
+  text = system.decode_file_name(contents)
+  xml_tags.each_tag(text, tag => reader.read(tag)) catch scan.ParseError(e) {
     fail InvalidReport { reason: "line {e.line}: {e.message}" }
   }
 
-  if not reader.has_root { fail InvalidReport { reason: "it's empty" } }
-  reader.refuse_missing_report()
   Parsed { results: reader.results, is_timestamped: reader.is_timestamped }
 }
 
-// A declaration whose parent isn't a suite is quoted in a test's output.
-fn Reader.begin_report(edit self) {
-  if @scopes.last()?.kind is some(:test_case | :other) { return }
-  @refuse_missing_report()
-  @awaits_report = true
+fn Reader.read(edit self, tag: Tag) {
+  match tag {
+    :open(element) => @open(element)
+    :close => @close()
+    :declaration => {}
+    :end => if not @has_root { fail InvalidReport { reason: "it's empty" } }
+  }
+
+  // This comes last, so that a file with no report at all is refused for that.
+  @refuse_missing_report(tag)
 }
 
-fn Reader.refuse_missing_report(self) {
-  if @awaits_report {
+// Each declaration begins a report, so the very next tag has to open a suite. Any other, such as a
+// second declaration or the file's end, means that the report was cut short. But a declaration in
+// anything but a suite is only quoted in a test's output.
+fn Reader.refuse_missing_report(edit self, just_read: Tag) {
+  innermost = @scopes.last()?.kind
+  if @awaits_report and not (just_read is :open(_) and innermost == :suite) {
     fail InvalidReport { reason: "an XML declaration has no report after it" }
   }
+
+  @awaits_report = just_read is :declaration and innermost is (none | some(:suite))
 }
 
 fn Reader.open(edit self, element: Element) {
@@ -78,7 +84,6 @@ fn Reader.open(edit self, element: Element) {
     fail InvalidReport { reason: "expected <testsuites> or <testsuite>, not <{element.name}>" }
   }
 
-  if scope.kind == :suite { @awaits_report = false } else { @refuse_missing_report() }
   if scope.kind != :other { scope.origin = @origin_of(element) }
   if scope.kind == :suite and element.attribute("timestamp") != "" { @is_timestamped = true }
   @has_root = true
@@ -97,7 +102,6 @@ fn Reader.origin_of(self, element: Element) -> Origin {
 }
 
 fn Reader.close(edit self) {
-  @refuse_missing_report()
   scope = @scopes.pop() else panic("only an open element is closed")
   match scope.kind {
     :test_case => @finish_test(scope)

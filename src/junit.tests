@@ -346,6 +346,14 @@ test "other documents are refused" {
   }
 }
 
+test "a file that's empty or isn't JUnit XML is refused for that, even after a declaration" {
+  start = each("", "<?xml version='1.0'?>")
+  expect parse(start) fails InvalidReport { reason: "it's empty" }
+  expect parse("{start}<html/>") fails InvalidReport {
+    reason: "expected <testsuites> or <testsuite>, not <html>",
+  }
+}
+
 test "a report that was cut short anywhere is refused" {
   for size in 0..nested.size {
     expect parse(nested.bytes[..size]) fails InvalidReport { .. }

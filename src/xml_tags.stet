@@ -4,7 +4,7 @@
 import scan { Scanner }
 
 pub type Element { pub readonly name: Str, attributes: List<(Str, Str)> }
-pub type Tag = open(Element) | close | declaration
+pub type Tag = open(Element) | close | declaration | end
 
 const name_ends = ascii_set(" \t\r\n<>/=\"'")
 
@@ -14,7 +14,8 @@ pub fn Element.attribute(self, name: Str) -> Text {
   unescape(value)
 }
 
-// An empty element, such as <a/>, is opened and then closed.
+// An empty element, such as <a/>, is opened and then closed. The last tag of a whole text is
+// `:end`.
 pub fn each_tag<E>(text: Str, handle: fn(Tag) fails E) {
   var scanner = scan.new(text.trim_prefix("\u{FEFF}")), open_names = List<Str>()
   loop {
@@ -46,6 +47,7 @@ pub fn each_tag<E>(text: Str, handle: fn(Tag) fails E) {
   }
 
   if open_names.last() is some(name) { fail scanner.error("the file ends before </{name}>") }
+  handle(:end)
 }
 
 // Skips and returns a comment, a CDATA section, an instruction or a declaration, if one is next.

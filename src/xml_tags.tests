@@ -4,7 +4,7 @@ fn outline(text: Str) -> Text {
   each_tag(text, tag => match tag {
     :open(element) => out.add("({element.name}{element.attribute("x")}")
     :close => out.add(")")
-    :declaration => {}
+    :declaration | :end => {}
   })
 
   out
