@@ -54,7 +54,8 @@ pub fn parse(contents: [u8]) -> Parsed {
   Parsed { results: reader.results, is_timestamped: reader.is_timestamped }
 }
 
-fn Reader.read(edit self, tag: Tag) {
+// It's inline because a call for each tag makes large reports measurably slower.
+inline fn Reader.read(edit self, tag: Tag) {
   match tag {
     :open(element) => @open(element)
     :close => @close()
@@ -158,10 +159,8 @@ fn scope_of(element: Element, parent: Kind?) -> Scope {
       declared_failures: declared_failures(element),
     }
     "testcase" => test_scope(element)
-    name => Scope {
-      kind: :other,
-      mark: mark_of(name, if parent == :test_case { :child } else { :elsewhere }),
-    }
+    name if parent == :test_case => Scope { kind: :other, mark: mark_of(name, :child) }
+    name => Scope { kind: :other, mark: mark_of(name, :elsewhere) }
   }
 }
 

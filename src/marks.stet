@@ -31,18 +31,23 @@ const marks: [(Str, Outcome, Form)] = [
   ("suppressed", :skipped, :word),
 ]
 
+// Every element of a report is looked up, so it's only compared with the marks that begin as it
+// does.
+const marks_by_first_byte =
+  List.filled_by(256, byte => marks.filter(mark => mark.0[0] == u8(byte).lower_ascii()))
+
 // These are known, but are no marks: they neither outweigh one nor excuse an unknown word.
 const pass_words = ["", "run", "completed", "pass", "passed", "success", "successful", "ok"]
 
-pub fn is_pass_word(word: Str) -> Bool { pass_words.any(known => word.equals_no_case_ascii(known)) }
+pub fn is_pass_word(word: Str) -> Bool { pass_words.any(known => is_in_any_case(word, known)) }
 
 // Returns the outcome that this name marks, or none if it says nothing in that place.
-pub fn mark_of(name: Str, place: Place) -> Outcome? {
+pub inline fn mark_of(name: Str, place: Place) -> Outcome? {
   given = if place == :child { name.cut_last(':').1 else name } else { name }
-  for (mark, outcome, form) in marks {
+  for (mark, outcome, form) in marks_by_first_byte[try given.get(0)] {
     is_match = match place {
-      :attribute => form != :element and given.equals_no_case_ascii(mark)
-      :child => given.equals_no_case_ascii(mark)
+      :attribute => form != :element and is_in_any_case(given, mark)
+      :child => is_in_any_case(given, mark)
       // Only the exact names count here, since a test's output may hold any XML.
       :elsewhere => form != :word and given == mark
     }
@@ -51,4 +56,9 @@ pub fn mark_of(name: Str, place: Place) -> Outcome? {
   }
 
   none
+}
+
+// Most names are in their usual case, which is quicker to compare.
+fn is_in_any_case(name: Str, usual: Str) -> Bool {
+  name == usual or name.equals_no_case_ascii(usual)
 }
