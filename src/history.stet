@@ -22,7 +22,7 @@ pub type History {
   // its reports were new.
   hidden_outages: Set<RunId> = Set(),
   // How many of the revisions were added since timestamped reports have had lasting ids. The rest
-  // come first, and are from an early release, which tied every report's id to its revision.
+  // come first, and are from an early version, which tied every report's id to its revision.
   later_revisions: Size = 0,
   // As it was last given. The default is what a history from before this field reads as, so it's
   // part of the saved layout, and has to stay 10 even if Policy's changes.
@@ -176,7 +176,7 @@ pub fn History.new_results(self, reports: [Report]) -> Results {
   combine(reports.filter(report => not @has_read(report)))
 }
 
-// Whether an early release, which ignored timestamps, added this revision.
+// Whether an early version, which ignored timestamps, added this revision.
 pub spec fn History.is_early(self, revision: Text) -> Bool {
   @revisions.position(revision) is some(number) and number < @revisions.size - @later_revisions
 }
@@ -189,7 +189,7 @@ pub fn History.id_of(self, report: Fingerprint, revision: Str) -> u64 {
     result == report.id_on(revision)
   }
 
-  // A timestamped report is a repeat on every revision, whichever release read it.
+  // A timestamped report is a repeat on every revision, whichever version read it.
   claim if report.is_timestamped {
     @report_ids.has(result)
       == (@report_ids.has(report.lasting_id())

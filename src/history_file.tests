@@ -16,7 +16,7 @@ test "a history reads back, unless it's cut short or has a byte changed" {
   }
 }
 
-// The first release saved this.
+// The first version saved this.
 const first_layout = """
   666c616b7920686973746f72790ada0452f786bf19cf57009449de34e909f7631f40af38153c05a3d31f8bb826f9702c
   c0ce1fd239c2c6deccf7840a6c4161853c111f4d287bea95dfff815681a102c090f8bb0000014100815681a102c090f8
@@ -26,7 +26,7 @@ const first_layout = """
   4166853c111f4d287bea95dfff815681a102c090f8bb0101e040815681600162413141320103
   """
 
-test "a history from the first release is still read" {
+test "a history from the first version is still read" {
   history = decode(saved_history(first_layout))
   expect history.quarantined_tests() == ["a", "b", "c"] and history.tests["d"].clean_streak == 2
   expect (history.runs, history.outages, history.report_ids.size) == (3, 1, 3)

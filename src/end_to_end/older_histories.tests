@@ -3,7 +3,7 @@ import server/scenarios { run_command, write_file }
 import ../main { expect_untouched, printed, with_tool, write_reports }
 import ../samples { cart_of, saved_history }
 
-// A release that ignored timestamps saved this, after these runs of the reports that `junit_of`
+// A version that ignored timestamps saved this, after these runs of the reports that `junit_of`
 // writes. The last two runs were outages.
 const early_runs = ["a PM@1", "a PP", "a SSSPPP@1", "b SSSPPP@1", "b SSSPPP@1 FFF@1", "c FFF@2"]
 const early_history = """
@@ -23,7 +23,7 @@ fn with_early_history(scene: fn()) {
   })
 }
 
-test "what an earlier release read is still a repeat on its revision, with the same verdict"
+test "what an earlier version read is still a repeat on its revision, with the same verdict"
     with scenarios {
   with_early_history(() => {
     expect run_command("record -r new PP").exit_code == 0
@@ -33,7 +33,7 @@ test "what an earlier release read is still a repeat on its revision, with the s
   })
 }
 
-test "a timestamped report that an earlier release counted doesn't count again" with scenarios {
+test "a timestamped report that an earlier version counted doesn't count again" with scenarios {
   with_early_history(() => {
     for revision in ["b", "c", "d", "e"] {
       before = run_command("status")
@@ -47,7 +47,7 @@ test "a timestamped report that an earlier release counted doesn't count again" 
   })
 }
 
-// The release before probation saved this. Both tests were flaky. Then t0 failed on the revisions 1
+// The version before probation saved this. Both tests were flaky. Then t0 failed on the revisions 1
 // to 6, and t1 passed on them, which released it.
 const history_without_strikes = """
   666c616b7920686973746f72790a7b0afe1c88bf19cf57296c3b8a009449de34e909f7671f639ab3e232aca3b81f3bc5
@@ -75,7 +75,7 @@ test "an existing history keeps its quarantine, and starts with no strikes or pr
   })
 }
 
-// The release before `quarantine` saved this. Its first run found t2 to be flaky, and its second
+// The version before `quarantine` saved this. Its first run found t2 to be flaky, and its second
 // t1.
 const history_without_turns = """
   666c616b7920686973746f72790a2ba9b97a89bf19cf57296c3b8a00948eaa49de34e909f7621fb872382d64c288251f
@@ -101,7 +101,7 @@ test "an existing history keeps its order, ahead of a test that's quarantined by
   })
 }
 
-// A release that took any revision saved this. cart > pays passed and failed on "fail.xml".
+// A version that took any revision saved this. cart > pays passed and failed on "fail.xml".
 const history_with_xml_revision = """
   666c616b7920686973746f72790abb6606b68abf19cf57296c3b8a00948eaa71cf49de34e909f7621fb78c3db1b8bd03
   d41f20e8d1354bdf05fc0a6001624b63617274203e2070617973893c11fb351b4c1f4d24550368287bea95dfff815681
