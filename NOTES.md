@@ -35,12 +35,10 @@
 ## Other rules
 
 **Runs and verdicts**
-- The files of one command are one run. A pass in one file and a failure in another are evidence, so
-  give each platform of a build matrix its own history.
+- A pass in one file of a run and a failure in another are evidence.
 - The verdict goes by the quarantine list that's printed with it, even for a repeated report. So the
   run that puts a test in quarantine doesn't fail on it.
-- A run with no tests, or with any report that can't be read, is refused whole. One whose tests
-  were all skipped passes.
+- An empty report is accepted beside one that has tests.
 - `record` gives only its first reason for a refusal. It checks the command line, as for having no
   report, then the revision for `.xml`, each report, `--runner-exit`, that there's a test, and last
   the history.
@@ -49,7 +47,6 @@
 
 **Outages**
 - If an outage is only in the new reports, or needs the repeated ones, the output says so.
-- A small shard of a real outage can be evidence, if it's given beside a repeat of the rest.
 - If a command's new reports are an outage, but not all of its reports together, that same set of
   reports is an outage from then on, in any order and with any options. Any other set is judged
   afresh. So may that set be on another revision, if a version that ignored timestamps read one of
@@ -62,8 +59,8 @@
   and fails the build outside quarantine.
 - A pass that gives new evidence isn't a clean run, and sets the streak to 0. Other passes on one
   revision each count.
-- Evidence doesn't expire until a release, and old revisions are never dropped, since a rerun of one
-  can still be evidence.
+- Evidence doesn't expire until a release, and a rerun of a revision can be evidence however old
+  it is.
 - A release clears a test's failures but not its passes. So a new failure on an old revision where
   it passed is new evidence, and during probation a relapse. Where it has never passed, that's a
   strike, even if it failed there before the release.
